@@ -1,0 +1,115 @@
+// The farm's lineage: which batch seeded which, and which went through each sterilizer run.
+import time
+import ./bags { Tally }
+
+pub type Kind = culture | grain | bags
+
+// Batches refer to each other by their positions in `Farm.batches`.
+pub data Batch {
+  name: Text,
+  kind: Kind,
+  date: time.Date,
+  seeded: List<Size> = [],
+  // This is all zeros for a culture or grain.
+  tally: Tally = Tally {},
+}
+
+pub data Run { name: Text, date: time.Date, load: List<Size> = [] }
+
+pub data Farm { batches: List<Batch>, runs: List<Run> }
+  where every batch in batches {
+    every child in batch.seeded { child < batches.size }
+  },
+    every run in runs {
+      every batch in run.load { batch < batches.size }
+    }
+
+// Somewhere that contamination could have begun, as a position in the farm's batches or runs.
+pub type Source = batch(Size) | run(Size)
+
+pub fn Farm.sources(self) -> List<Source> {
+  var sources = List.filled_by(@runs.size, at => Source.run(at))
+  for at in 0..@batches.size { sources.push(:batch(at)) }
+  sources
+}
+
+pub fn Farm.has(self, source: Source) -> Bool {
+  match source {
+    :batch(at) => at < @batches.size
+    :run(at) => at < @runs.size
+  }
+}
+
+// Returns the batches that a source would contaminate at first hand.
+pub fn Farm.touched_by(self, source: Source) -> List<Size> {
+  match source {
+    :batch(at) => [at]
+    :run(at) => @runs[at].load
+  }
+}
+
+// Returns every batch that a source would have exposed, nearest first.
+pub fn Farm.exposed_by(self, source: Source) -> List<Size> {
+  require @has(source)
+  claim every batch in result { batch < @batches.size }
+
+  // The list has the batch itself, or all that went through the run.
+  claim if source is :batch(at) { result.has(at) }
+  claim if source is :run(at) {
+    every batch in @runs[at].load { result.has(batch) }
+  }
+
+  // It has all that was seeded from anything on it.
+  claim every batch in result {
+    every child in @batches[batch].seeded { result.has(child) }
+  }
+
+  // It has nothing else.
+  claim @all_come_from(source, result)
+
+  var exposed = Set.of(@touched_by(source)).keys()
+  var is_listed = List.filled(@batches.size, false)
+  for batch in exposed { is_listed[batch] = true }
+
+  var done = 0
+  while done < exposed.size {
+    invariant are_flagged(exposed, is_listed) and @all_come_from(source, exposed)
+    invariant every batch in exposed[..done] { @has_flagged_children(batch, is_listed) }
+
+    parent = exposed[done]
+    for next, child in @batches[parent].seeded {
+      invariant are_flagged(exposed, is_listed) and @all_come_from(source, exposed)
+      invariant done < exposed.size and exposed[done] == parent
+      invariant every batch in exposed[..done] { @has_flagged_children(batch, is_listed) }
+      invariant every other in @batches[parent].seeded[..next] { is_listed[other] }
+
+      if is_listed[child] { continue }
+      is_listed[child] = true
+      exposed.push(child)
+    }
+
+    done += 1
+  }
+
+  exposed
+}
+
+// Whether each batch is the source, was in its run, or was seeded from an earlier one on the list.
+spec fn Farm.all_come_from(self, source: Source, list: [Size]) -> Bool {
+  every i in 0..list.size {
+    (source is :batch(at) and list[i] == at)
+      or (source is :run(run) and run < @runs.size and @runs[run].load.has(list[i]))
+      or any j in 0..i {
+        list[j] < @batches.size and @batches[list[j]].seeded.has(list[i])
+      }
+  }
+}
+
+spec fn are_flagged(list: [Size], flags: [Bool]) -> Bool {
+  every at in 0..flags.size { flags[at] == list.has(at) }
+}
+
+spec fn Farm.has_flagged_children(self, batch: Size, flags: [Bool]) -> Bool {
+  batch < @batches.size
+    and every child in @batches[batch].seeded { child < flags.size and flags[child] }
+}
