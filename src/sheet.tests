@@ -1,0 +1,54 @@
+// Returns a line for each good row, and then one for each problem.
+fn read_all(text: Str) -> List<Text> {
+  var lines = List<Text>()
+  problems = each_row(:inspections, text, ["date", "batch", "healthy"], row => {
+    lines.push("{row.line} {row.date()} {row.name("batch")} {row.count("healthy")}")
+  })
+
+  lines + problems.map(problem => problem.describe())
+}
+
+test "columns are found by name, in any order and case, and others are ignored" {
+  expect read_all("Healthy, Batch ,notes,DATE\n3, B 1 ,\"wet, green\",2026-03-01\n")
+    == ["2 2026-03-01 B 1 3"]
+}
+
+test "a spreadsheet's semicolons, byte-order mark and blank rows are understood" {
+  expect read_all("\u{feff}date;batch;healthy\r\n;;\r\n\r\n2026-03-01;B1;3;\r\n")
+    == ["4 2026-03-01 B1 3"]
+}
+
+test "each bad row is reported with its line" {
+  text = """
+    date,batch,healthy
+    2026-02-30,B1,3
+    2026-03-01,,3
+    2026-03-01,B1,-3
+    2026-03-01,B1
+    2026-03-01,B1,5000000000
+    2026-03-01,B1,1,000
+    """
+  expect read_all(text) == [
+    `inspections.csv:2: "date" should be a date such as 2026-03-31, but is "2026-02-30"`,
+    `inspections.csv:3: "batch" should be a name, but is empty`,
+    `inspections.csv:4: "healthy" should be a number of bags, but is "-3"`,
+    `inspections.csv:5: "healthy" should be a number of bags, but is empty`,
+    "inspections.csv:6: 5000000000 is too many bags",
+    "inspections.csv:7: this row has more cells than the first row has columns",
+  ]
+}
+
+test "a missing or repeated column is reported" {
+  expect read_all(each("", "date,batch\n", "date,batch,healthy,Batch\n")) == [
+    "inspections.csv:1: the first row has to name each of these columns once: date, batch, healthy",
+  ]
+}
+
+test "a quote that swallows later rows is reported" {
+  expect read_all("date,batch,healthy\n2026-03-01,\"B1,3\n2026-03-01,B2,3\n")
+    == ["inspections.csv:2: a quote isn't closed"]
+}
+
+test "a name can't hold a terminal's control codes" {
+  expect read_all("date,batch,healthy\n2026-03-01,B\u{1b}[2J,3\n")[0].contains("should be a name")
+}
