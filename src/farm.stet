@@ -1,8 +1,13 @@
 // The farm's lineage: which batch seeded which, and which went through each sterilizer run.
 import time
+import unicode
 import ./bags { Tally }
 
-pub type Kind = culture | grain | bags
+pub table Kind | noun: Str {
+  culture      | "culture"
+  grain        | "grain"
+  bags         | "bag batch"
+}
 
 // Batches refer to each other by their positions in `Farm.batches`.
 pub data Batch {
@@ -38,6 +43,31 @@ pub fn Farm.has(self, source: Source) -> Bool {
     :batch(at) => at < @batches.size
     :run(at) => at < @runs.size
   }
+}
+
+pub fn Farm.name(self, source: Source) -> Text {
+  match source {
+    :batch(at) => @batches[at].name
+    :run(at) => @runs[at].name
+  }
+}
+
+// Names a source for a reader, as in "sterilizer run R2".
+pub fn Farm.label(self, source: Source) -> Text {
+  noun = if source is :batch(at) { @batches[at].kind.noun } else { "sterilizer run" }
+  "{noun} {@name(source)}"
+}
+
+// A run and a batch can have the same name, so there may be two.
+pub fn Farm.sources_named(self, name: Str) -> List<Source> {
+  key = unicode.name_key(name)
+  @sources().filter(source => unicode.name_key(@name(source)) == key)
+}
+
+pub fn Farm.tally_of(self, batches: [Size]) -> Tally {
+  var total = Tally {}
+  for at in batches { total.add(@batches[at].tally) }
+  total
 }
 
 // Returns the batches that a source would contaminate at first hand.

@@ -1,0 +1,45 @@
+// Lists the batches that a source would have exposed, and how it would have reached each.
+import unicode
+import ./bags { Tally }
+import ./farm { Farm, Source }
+
+pub fn describe(records: Farm, source: Source) -> Text {
+  exposed = records.exposed_by(source).sorted()
+  routes = routes_to(records, source, exposed)
+  var rows: List<List<Text>> = [
+    ["Batch", "Kind", "Date", "Spoiled", "Healthy", "Unknown", "Reached"],
+  ]
+  for at in exposed {
+    batch = records.batches[at]
+    counts: List<Text> = if batch.kind is :bags { cells(batch.tally) } else { ["", "", ""] }
+    route = routes.get(at) else panic("every exposed batch was reached somehow")
+    rows.push([batch.name, batch.kind.name, "{batch.date}"] + counts + [route.join(", ")])
+  }
+
+  batches = exposed.size.with_noun("batch", "batches")
+  bag_count = records.tally_of(exposed).total().with_noun("bag", "bags")
+  "Exposed by {records.label(source)}: {batches}, with {bag_count}\n"
+    + indented_table(rows, [:left, :left, :left, :right, :right, :right])
+}
+
+fn routes_to(records: Farm, source: Source, exposed: [Size]) -> Map<Size, List<Text>> {
+  var routes = Map<Size, List<Text>>()
+  for at in records.touched_by(source) {
+    routes[at] = [if source is :run(_) { "in the run" } else { "the source" }]
+  }
+
+  for at in exposed {
+    parent = records.batches[at]
+    for child in parent.seeded { routes.get_or_insert(child, []).push("from {parent.name}") }
+  }
+
+  routes
+}
+
+pub fn cells(tally: Tally) -> List<Text> {
+  ["{tally.spoiled}", "{tally.healthy}", "{tally.unknown}"]
+}
+
+pub fn indented_table(rows: [List<Text>], alignments: [unicode.Align]) -> Text {
+  unicode.format_table(rows, alignments).lines().map(line => "  {line}\n").join("")
+}
