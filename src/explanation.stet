@@ -1,0 +1,113 @@
+// A set of sources that are blamed together, and how well they explain the inspections.
+//
+// An explanation earns the points of each batch that any of its sources exposes, once, and pays a
+// fixed cost for each source. So a second source is only worth naming for what the first leaves
+// unexplained, and a wide source pays for every healthy batch that it takes in.
+//
+// Sources and batches are just numbers here.
+
+// Which inspected batches each source exposes, and the other way round.
+pub type Reach {
+  pub readonly batches_of: List<List<Size>>,
+  pub readonly sources_of: List<List<Size>>,
+}
+
+pub fn Reach.new(take batches_of: List<List<Size>>, batch_count: Size) -> Reach {
+  var sources_of = List.filled(batch_count, List<Size>())
+  for source, batches in batches_of {
+    for batch in batches { sources_of[batch].push(source) }
+  }
+
+  Reach { batches_of, sources_of }
+}
+
+pub type Explanation {
+  pub readonly reach: Frozen<Reach>,
+  pub readonly points: List<Int>,
+  pub readonly cost: Int,
+  pub readonly blamed: Set<Size>,
+  pub readonly total: Int,
+  // For each batch, the blamed sources that expose it.
+  blamed_for: List<List<Size>>,
+}
+
+// Starts with no source blamed.
+pub fn Explanation.new(reach: Frozen<Reach>, points: [Int], cost: Int) -> Explanation {
+  blamed_for = List.filled(points.size, List<Size>())
+  Explanation { reach, points, cost, blamed: Set(), total: 0, blamed_for }
+}
+
+pub fn Explanation.explains(self, batch: Size) -> Bool { not @blamed_for[batch].is_empty() }
+
+// The points of the batches that a source would add: those that look contaminated, and the rest.
+pub data Gain { in_favor: Int = 0, against: Int = 0 }
+
+pub fn Gain.net(self) -> Int { @in_favor - @against }
+
+pub fn Explanation.gain(self, source: Size) -> Gain {
+  var gain = Gain {}
+  for batch in @reach.batches_of[source] {
+    if @explains(batch) { continue }
+    points = @points[batch]
+    if points > 0 { gain.in_favor += points } else { gain.against -= points }
+  }
+
+  gain
+}
+
+// Returns the batches that no other blamed source exposes.
+pub fn Explanation.own_batches(self, source: Size) -> List<Size> {
+  @reach.batches_of[source].filter(batch => @blamed_for[batch].all(other => other == source))
+}
+
+// Returns the points that would be lost without a source.
+pub fn Explanation.worth(self, source: Size) -> Int {
+  @own_batches(source).sum(batch => @points[batch])
+}
+
+// Returns the other blamed sources that expose a contaminated batch of this one's, in order.
+pub fn Explanation.neighbors(self, source: Size) -> List<Size> {
+  var found = Set<Size>()
+  for batch in @reach.batches_of[source] {
+    if @points[batch] > 0 { found.extend(@blamed_for[batch]) }
+  }
+
+  found.keys().filter(other => other != source).sorted()
+}
+
+pub fn Explanation.blame(edit self, source: Size) {
+  require not @blamed.has(source)
+
+  @total += @gain(source).net() - @cost
+  @blamed.add(source)
+  for batch in @reach.batches_of[source] { @blamed_for[batch].push(source) }
+}
+
+pub fn Explanation.acquit(edit self, source: Size) {
+  require @blamed.has(source)
+
+  _ = @blamed.swap_remove(source)
+  for batch in @reach.batches_of[source] { @blamed_for[batch].retain(other => other != source) }
+  @total -= @gain(source).net() - @cost
+}
+
+// A change to an explanation, which has been made and can be undone.
+pub data Change { blamed: List<Size> = [], acquitted: List<Size> = [] }
+
+// Blames a source, and acquits those that are then no longer worth their cost.
+pub fn Explanation.bring_in(edit self, source: Size) -> Change {
+  var change = Change { blamed: [source] }
+  @blame(source)
+  for other in @neighbors(source) {
+    if @worth(other) > @cost { continue }
+    @acquit(other)
+    change.acquitted.push(other)
+  }
+
+  change
+}
+
+pub fn Explanation.undo(edit self, change: Change) {
+  for source in change.blamed { @acquit(source) }
+  for source in change.acquitted { @blame(source) }
+}

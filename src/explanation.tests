@@ -1,0 +1,44 @@
+// Source 0 exposes all four batches, 1 and 2 overlap, and 3 exposes only a clean batch.
+const batches_of: List<List<Size>> = [[0, 1, 2, 3], [0, 1], [1, 2], [3]]
+const batch_points: List<Int> = [500, 400, 300, -150]
+
+fn empty() -> Explanation {
+  Explanation(Frozen.of(Reach(batches_of, 4)), batch_points, 200)
+}
+
+type AnySource = Int where 0 <= it < 4
+
+test "the total counts each exposed batch once, less the cost of each source" (
+  toggles: List<AnySource>,
+) {
+  var explanation = empty()
+  for source in toggles {
+    if explanation.blamed.has(source) {
+      explanation.acquit(source)
+    } else {
+      explanation.blame(source)
+    }
+
+    exposed = Set.of(explanation.blamed.keys().flat_map(blamed => batches_of[blamed]))
+    expect explanation.total
+      == exposed.keys().sum(batch => batch_points[batch]) - 200 * explanation.blamed.size
+  }
+}
+
+test "a source is only worth the batches that nothing else explains" {
+  var explanation = empty()
+  explanation.blame(1)
+  expect explanation.gain(0) == Gain { in_favor: 300, against: 150 }
+  explanation.blame(2)
+  expect explanation.worth(1) == 500 and explanation.worth(2) == 300
+}
+
+test "a wider source replaces those that it makes needless, until that's undone" {
+  var explanation = empty()
+  explanation.blame(1)
+  explanation.blame(2)
+  change = explanation.bring_in(0)
+  expect explanation.blamed == Set.of([0]) and explanation.total == 850
+  explanation.undo(change)
+  expect explanation.blamed == Set.of([1, 2]) and explanation.total == 800
+}
