@@ -21,6 +21,8 @@ pub fn Reach.new(take batches_of: List<List<Size>>, batch_count: Size) -> Reach 
   Reach { batches_of, sources_of }
 }
 
+pub fn Reach.sources(self) -> List<Size> { List.filled_by(@batches_of.size, at => at) }
+
 pub type Explanation {
   pub readonly reach: Frozen<Reach>,
   pub readonly points: List<Int>,

@@ -1,0 +1,72 @@
+// Looks for the explanation with the highest total. Trying every set of sources is out of reach, so
+// it makes a good first choice, and then merges and splits sources for as long as that helps.
+import ./explanation { Change, Explanation, Gain }
+
+pub fn improve(edit best: Explanation) {
+  contenders = best.reach.sources().filter(source => best.gain(source).in_favor > best.cost)
+  _ = fill(edit best, contenders)
+  loop {
+    start = best.total
+    for source in contenders {
+      before = best.total
+      change = if best.blamed.has(source) {
+        split(edit best, source)
+      } else {
+        best.bring_in(source)
+      }
+
+      if best.total <= before { best.undo(change) }
+    }
+
+    if best.total == start { return }
+  }
+}
+
+// Replaces a blamed source with narrower ones, each of which explains only some of its batches.
+pub fn split(edit best: Explanation, source: Size) -> Change {
+  narrower = narrower_than(best, source)
+  best.acquit(source)
+  Change { blamed: fill(edit best, narrower), acquitted: [source] }
+}
+
+// Returns the sources that expose some of this one's own contaminated batches, but not all.
+pub fn narrower_than(best: Explanation, source: Size) -> List<Size> {
+  contaminated = best.own_batches(source).filter(batch => best.points[batch] > 0)
+  var shared = Map<Size, Int>()
+  for batch in contaminated {
+    for other in best.reach.sources_of[batch] { shared.increment(other) }
+  }
+
+  shared.filter_map((other, count) => if count < contaminated.size { other } else { none })
+}
+
+type Offer { source: Size, purity: F64 }
+
+fn is_purer(a: Offer, b: Offer) -> Bool { (-a.purity, a.source) < (-b.purity, b.source) }
+
+fn offer(source: Size, gain: Gain, cost: Int) -> Offer? {
+  if gain.net() <= cost { return none }
+  Offer { source, purity: F64(gain.in_favor) / F64(gain.against + cost) }
+}
+
+// Blames sources from the pool while any is worth its cost, and returns them. The purest goes
+// first. Going by the largest gain would start with everyone's ancestor, since it has every spoiled
+// batch, and leave nothing for the real sources to explain.
+fn fill(edit best: Explanation, pool: [Size]) -> List<Size> {
+  var offers = Heap<Offer>(), added = List<Size>()
+  for source in pool {
+    if offer(source, best.gain(source), best.cost) is some(first) { offers.push(first, is_purer) }
+  }
+
+  while offers.pop(is_purer) is some(stale) {
+    current = offer(stale.source, best.gain(stale.source), best.cost) else continue
+    if current.purity < stale.purity {
+      offers.push(current, is_purer)
+    } else {
+      best.blame(current.source)
+      added.push(current.source)
+    }
+  }
+
+  added
+}
