@@ -64,6 +64,12 @@ pub fn Farm.sources_named(self, name: Str) -> List<Source> {
   @sources().filter(source => unicode.name_key(@name(source)) == key)
 }
 
+pub fn Farm.tally(self) -> Tally {
+  var total = Tally {}
+  for batch in @batches { total.add(batch.tally) }
+  total
+}
+
 pub fn Farm.tally_of(self, batches: [Size]) -> Tally {
   var total = Tally {}
   for at in batches { total.add(@batches[at].tally) }

@@ -9,9 +9,11 @@ import ./bags { Tally }
 const points_per_tenfold = 100.0
 const contaminated_shares = [0.1, 0.2, 0.3, 0.4, 0.5, 0.6, 0.7, 0.8, 0.9]
 
-// Before it has seen any bags, the estimate of the loss rate assumes that 1 in 50 spoils.
-const assumed_spoiled = 1.0
-const assumed_healthy = 49.0
+// Before it has seen any bags, the estimate of the loss rate assumes that 1 in 50 spoils. That
+// weighs as much as ten bags. Any more, and a farm with heavy losses would blame its oldest
+// culture.
+const assumed_spoiled = 0.2
+const assumed_healthy = 9.8
 
 // Losses above this have a cause, even if they're the same all over the farm.
 const max_loss_rate = 1.0 / 3.0
@@ -41,6 +43,20 @@ pub fn points(batch: Tally, rate: LossRate) -> Int {
 pub proof fn unknown_bags_are_ignored(a: Tally, b: Tally, rate: LossRate) {
   require a.spoiled == b.spoiled, a.healthy == b.healthy
   claim points(a, rate) == points(b, rate)
+}
+
+// How likely these bags are if all their losses are ordinary. An explanation's total is relative to
+// this, so adding it lets explanations with different loss rates be compared.
+pub fn baseline(bags: Tally, rate: LossRate) -> Int {
+  spoiled = F64(bags.spoiled) + assumed_spoiled
+  healthy = F64(bags.healthy) + assumed_healthy
+  to_points(spoiled * rate.ln() + healthy * (1.0 - rate).ln())
+}
+
+// The points that a source needs before it's blamed. The more sources a farm has, the likelier it
+// is that one looks bad by chance.
+pub fn cost_of_blame(source_count: Size) -> Int {
+  to_points((10.0 * F64(max(source_count, 1))).ln())
 }
 
 // The ratios themselves overflow for a large batch, so they're scaled by the largest.

@@ -26,7 +26,7 @@ test "a healthy bag always counts against, and a spoiled one for" (
 }
 
 test "the loss rate follows the inspected bags, up to a third" {
-  expect loss_rate(Tally { unknown: 1000 }) == 0.02
-  expect loss_rate(Tally { spoiled: 99, healthy: 851, unknown: 1000 }) == 0.1
+  expect loss_rate(Tally { unknown: 1000 }) == 0.2 / 10.0
+  expect loss_rate(Tally { spoiled: 99, healthy: 891, unknown: 1000 }) == 99.2 / 1000.0
   expect loss_rate(Tally { spoiled: 1000 }) == 1.0 / 3.0
 }

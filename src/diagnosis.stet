@@ -1,0 +1,55 @@
+// Finds a farm's best explanation, together with its ordinary loss rate. Each depends on the other.
+import ./bags { Tally }
+import ./explanation { Explanation, Reach }
+import ./farm { Farm, Source }
+import ./scoring { LossRate }
+import ./search
+
+// The explanation numbers its sources by their positions in `sources`, and its batches as the farm
+// does.
+pub data Diagnosis { sources: List<Source>, best: Explanation }
+
+pub fn diagnose(records: Farm) -> Diagnosis {
+  var sources = List<Source>(), batches_of = List<List<Size>>()
+  for source in records.sources() {
+    inspected = records.exposed_by(source).filter(at => records.batches[at].tally.inspected() > 0)
+    if inspected.is_empty() { continue }
+    sources.push(source)
+    batches_of.push(inspected)
+  }
+
+  reach = Frozen.of(Reach(batches_of, records.batches.size))
+
+  // From a low rate, heavy losses all over the farm get pinned on everyone's ancestor. From the
+  // farm's overall rate, an outbreak that took in most of the farm looks ordinary. So try both.
+  from_low = settle(records, reach, scoring.loss_rate(Tally {}))
+  from_overall = settle(records, reach, scoring.loss_rate(records.tally()))
+  Diagnosis {
+    sources,
+    best: if from_low.fit > from_overall.fit { from_low.best } else { from_overall.best },
+  }
+}
+
+type Attempt { best: Explanation, fit: Int }
+
+// Estimates the rate again from the bags that are left unexplained, for as long as that helps.
+fn settle(records: Farm, reach: Frozen<Reach>, start: LossRate) -> Attempt {
+  var current = attempt(records, reach, start)
+  loop {
+    rate = scoring.loss_rate(records.tally_of(unexplained(current.best)))
+    next = attempt(records, reach, rate)
+    if next.fit <= current.fit { return current }
+    current = next
+  }
+}
+
+fn attempt(records: Farm, reach: Frozen<Reach>, rate: LossRate) -> Attempt {
+  points = records.batches.map(batch => scoring.points(batch.tally, rate))
+  var best = Explanation(reach, points, scoring.cost_of_blame(reach.batches_of.size))
+  search.improve(edit best)
+  Attempt { fit: scoring.baseline(records.tally(), rate) + best.total, best }
+}
+
+fn unexplained(best: Explanation) -> List<Size> {
+  List.filled_by(best.points.size, at => Size(at)).filter(batch => not best.explains(batch))
+}
