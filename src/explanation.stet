@@ -68,13 +68,24 @@ pub fn Explanation.worth(self, source: Size) -> Int {
 }
 
 // Returns the other blamed sources that expose a contaminated batch of this one's, in order.
-pub fn Explanation.neighbors(self, source: Size) -> List<Size> {
+fn Explanation.neighbors(self, source: Size) -> List<Size> {
   var found = Set<Size>()
   for batch in @reach.batches_of[source] {
     if @points[batch] > 0 { found.extend(@blamed_for[batch]) }
   }
 
   found.keys().filter(other => other != source).sorted()
+}
+
+// Returns the neighbors that a source competes with: each is the only explanation for a
+// contaminated batch that this source exposes too.
+pub fn Explanation.rivals_of(self, source: Size) -> List<Size> {
+  var rivals = Set<Size>()
+  for batch in @reach.batches_of[source] {
+    if @points[batch] > 0 and @blamed_for[batch] is [only] { rivals.add(only) }
+  }
+
+  rivals.keys()
 }
 
 pub fn Explanation.blame(edit self, source: Size) {

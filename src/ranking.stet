@@ -1,0 +1,106 @@
+// Ranks the sources that could have caused each outbreak.
+//
+// Each source in the best explanation stands for one outbreak. Which source the search picked may
+// have been a toss-up, so every other is tried in its place.
+import ./diagnosis
+import ./explanation { Explanation }
+import ./farm { Farm, Source }
+
+// Sources that are within this many points, a factor of 20, can't be told apart.
+pub const margin = 130
+
+// With this many points more than the cost of blame, a factor of 100, the evidence is strong.
+const strong_surplus = 200
+
+pub data Ranked { source: Source, score: Int }
+
+pub type Strength = strong | moderate
+
+pub data Outbreak {
+  // The batches with spoiled bags that only this outbreak explains.
+  spoiled_batches: List<Size>,
+  strength: Strength,
+  // These two are in order of score. The first is never empty.
+  suspects: List<Ranked>,
+  less_likely: List<Ranked>,
+}
+
+// Returns the outbreaks, best supported first.
+pub fn outbreaks(records: Farm) -> List<Outbreak> {
+  var found = diagnosis.diagnose(records)
+  stand_ins = try_stand_ins(edit found.best, found.best.reach.sources())
+  var all = List<Outbreak>()
+  for blamed, candidates in stand_ins {
+    worth = found.best.worth(blamed)
+    ranked = candidates.map(other => Ranked {
+      source: found.sources[other.source],
+      score: worth + other.change,
+    })
+
+    (suspects, less_likely) = divide(ranked)
+    all.push(Outbreak {
+      spoiled_batches: found.best.own_batches(blamed)
+        .filter(at => records.batches[at].tally.spoiled > 0)
+        .sorted(),
+      strength: if worth - found.best.cost >= strong_surplus { :strong } else { :moderate },
+      suspects,
+      less_likely,
+    })
+  }
+
+  all.sorted_by(outbreak => (-outbreak.suspects[0].score, outbreak.spoiled_batches.first() else 0))
+}
+
+// A source, and how the explanation's total changes if it takes the place of a blamed one.
+data StandIn { source: Size, change: Int }
+
+// For each blamed source, returns those from the pool that could take its place, itself included.
+// It leaves the explanation as it found it.
+fn try_stand_ins(edit best: Explanation, pool: [Size]) -> Map<Size, List<StandIn>> {
+  var stand_ins = Map<Size, List<StandIn>>()
+  before = best.total
+  for source in pool {
+    if best.blamed.has(source) {
+      stand_ins.get_or_insert(source, []).push(StandIn { source, change: 0 })
+      continue
+    }
+
+    rivals = best.rivals_of(source)
+    if rivals.is_empty() { continue }
+    trial = best.bring_in(source)
+    for rival in rivals {
+      // A rival that's still blamed has batches that this source can't explain.
+      lost = if best.blamed.has(rival) { best.worth(rival) - best.cost } else { 0 }
+      stand_ins.get_or_insert(rival, [])
+        .push(StandIn { source, change: best.total - lost - before })
+    }
+
+    best.undo(trial)
+  }
+
+  stand_ins
+}
+
+// Divides sources into those that can't be told from the best, and the rest.
+fn divide(sources: [Ranked]) -> (List<Ranked>, List<Ranked>) {
+  require not sources.is_empty()
+
+  // A source is a suspect unless some other beats it by more than the margin.
+  claim every one in sources {
+    result.0.has(one) == (every other in sources { other.score - one.score <= 130 })
+  }
+
+  claim every one in sources { result.1.has(one) == not result.0.has(one) }
+
+  // So two sources with the same score are never parted.
+  claim every a in result.0 {
+    every b in result.1 { a.score > b.score }
+  }
+
+  best = sources.max_by(one => one.score) else panic("there's at least one source")
+  ordered = sources.sorted_by(one => -one.score)
+  (
+    ordered.filter(one => best.score - one.score <= margin),
+    ordered.filter(one => best.score - one.score > margin),
+  )
+}
