@@ -4,6 +4,7 @@ import io
 import system
 import ./exposure
 import ./records
+import ./report
 import ./rows { Broken, Texts }
 import ./sheet { File }
 
@@ -12,6 +13,7 @@ import ./sheet { File }
 //   runs.csv         date,run,batch
 //   inspections.csv  date,batch,healthy,spoiled
 type Command =
+  | trace(folder: cli.File)                // rank the likely sources, and list what each exposed
   | exposed(folder: cli.File, name: Text)  // list all that one batch or run would have exposed
 
 Command is cli.Cli
@@ -30,6 +32,7 @@ fn read_file(folder: Path, file: File) -> Text { io.read_text("{folder}/{file.fi
 
 fn answer(command: Command) -> Text {
   match command {
+    :trace(folder) => report.trace(records.load(read_texts(folder.path())))
     :exposed(folder, name) => {
       farm = records.load(read_texts(folder.path()))
       sources = farm.sources_named(name)

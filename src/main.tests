@@ -4,6 +4,7 @@ import server/scenarios { CommandResult, run_command, start_command, write_file 
 const transfers: [u8] = embed "../example/transfers.csv"
 const runs: [u8] = embed "../example/runs.csv"
 const inspections: [u8] = embed "../example/inspections.csv"
+const example_report: [u8] = embed "../test/example.out"
 
 // Runs a test's commands on a machine that has the example's records in the folder "farm".
 fn with_example(scene: fn()) {
@@ -17,6 +18,12 @@ fn with_example(scene: fn()) {
     ],
     scene,
   )
+}
+
+test "the example's report" with scenarios {
+  with_example(() => {
+    expect run_command("trace farm") == CommandResult { stdout: example_report.utf8_lossy() }
+  })
 }
 
 test "a run exposes its grain, and the bags that were seeded from it" with scenarios {
@@ -57,6 +64,7 @@ test "broken records are all listed, and nothing is traced" with scenarios {
     write_file("farm/runs.csv", "date,run,batch\n2026-02-15,R2,G33\n")
     write_file("farm/inspections.csv", "date,batch,healthy,spoiled\n2026-03-09,B1,30,1\n")
     expect run_command("exposed farm R2") == CommandResult { exit_code: 1, stderr }
+    expect run_command("trace farm") == CommandResult { exit_code: 1, stderr }
   })
 }
 

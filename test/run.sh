@@ -28,6 +28,9 @@ END
 printf 'date,run,batch\n2026-03-07,R1,Rye\n' > farm/runs.csv
 printf 'date,batch,healthy,spoiled\n2026-04-01,Shelf,2,8\n' > farm/inspections.csv
 
+expect_exit 0 "$PROGRAM" trace farm
+expect_text out "The records can't tell sterilizer run R1, culture Dish"
+
 expect_exit 0 "$PROGRAM" exposed farm R1
 expect_text out 'from Rye'
 

@@ -1,0 +1,154 @@
+// Writes the report of the trace command.
+import unicode
+import unicode/wrapping
+import ./bags { Tally }
+import ./exposure { cells, indented_table }
+import ./farm { Farm, Source }
+import ./ranking { Outbreak, Ranked }
+
+const line_width = 100.0
+
+// Every suspect is shown, and then this many of the sources that rank below them.
+const less_likely_shown = 5
+
+pub fn trace(records: Farm) -> Text {
+  outbreaks = ranking.outbreaks(records)
+  var sections: List<Text> = [summary(records, outbreaks)]
+  for at, outbreak in outbreaks {
+    sections.push(heading(records, outbreak, at + 1))
+    sections.push(ranking_table(records, outbreak))
+    if outbreak.suspects.size > 1 { sections.push(tie(records, outbreak.suspects)) }
+    for suspect in outbreak.suspects { sections.push(exposure.describe(records, suspect.source)) }
+  }
+
+  sections.join("\n")
+}
+
+fn summary(records: Farm, outbreaks: [Outbreak]) -> Text {
+  all = records.tally()
+  verdict = if all.inspected() == 0 {
+    "No bags have been inspected, so there's nothing to trace."
+  } else if all.spoiled == 0 {
+    "No bags are spoiled, so there's nothing to trace."
+  } else if outbreaks.is_empty() {
+    "No source stands out from the farm's ordinary losses."
+  } else {
+    "The spoiled bags point to {outbreaks.size.with_noun("outbreak", "outbreaks")}."
+  }
+
+  paragraph("{all.total().with_noun("bag", "bags")}: {counts(all)}. {verdict}")
+}
+
+fn heading(records: Farm, outbreak: Outbreak, number: Int) -> Text {
+  spoiled =
+    records.tally_of(outbreak.spoiled_batches).spoiled.with_noun("spoiled bag", "spoiled bags")
+  evidence = match outbreak.strength {
+    :strong => "strong evidence"
+    :moderate => "moderate evidence"
+  }
+
+  paragraph(
+    "OUTBREAK {number} ({evidence}): {spoiled} in {names(records, outbreak.spoiled_batches)}"
+  )
+}
+
+fn ranking_table(records: Farm, outbreak: Outbreak) -> Text {
+  shown = outbreak.suspects + outbreak.less_likely.first_items(less_likely_shown)
+  leader = Set.of(records.exposed_by(shown[0].source))
+  var rows: List<List<Text>> = [
+    [
+      "Rank",
+      "Source",
+      "Verdict",
+      "Score",
+      "Spoiled",
+      "Healthy",
+      "Unknown",
+      "Compared with the first",
+    ],
+  ]
+
+  var rank = 1
+  for at, Ranked { source, score } in shown {
+    if at > 0 and score < shown[at - 1].score { rank = at + 1 }
+    exposed = records.exposed_by(source)
+    verdict = if at < outbreak.suspects.size { "suspect" } else { "less likely" }
+    comparison = if at == 0 { "" } else { compare(records, Set.of(exposed), leader) }
+    rows.push(
+      ["{rank}", records.label(source), verdict, "{score}"]
+        + cells(records.tally_of(exposed))
+        + [comparison]
+    )
+  }
+
+  indented_table(rows, [:right, :left, :left, :right, :right, :right, :right])
+}
+
+// Says how the inspected bags that one source exposes differ from the leader's.
+fn compare(records: Farm, exposed: Set<Size>, leader: Set<Size>) -> Text {
+  added = records.tally_of(exposed.difference(leader).keys())
+  missed = records.tally_of(leader.difference(exposed).keys())
+  var parts = List<Text>()
+  if added.inspected() > 0 { parts.push("adds {inspected_counts(added)}") }
+  if missed.inspected() > 0 { parts.push("misses {inspected_counts(missed)}") }
+  if parts.is_empty() { "the same inspected bags" } else { parts.join("; ") }
+}
+
+// Says that the suspects can't be told apart, and which inspections would help.
+fn tie(records: Farm, suspects: [Ranked]) -> Text {
+  var exposers = Map<Size, List<Source>>()
+  for suspect in suspects {
+    for at in records.exposed_by(suspect.source) {
+      exposers.get_or_insert(at, []).push(suspect.source)
+    }
+  }
+
+  telling = exposers.keys().filter(at => exposers[at].size < suspects.size).sorted()
+  reason = if records.tally_of(telling).inspected() == 0 {
+    "they exposed exactly the same inspected bags"
+  } else {
+    "their scores are too close"
+  }
+
+  sources = labels(records, suspects.map(suspect => suspect.source))
+  verdict = "The records can't tell {sources} apart: {reason}."
+  to_inspect = telling.filter(at => records.batches[at].tally.unknown > 0)
+  if to_inspect.is_empty() {
+    return paragraph("{verdict} No uninspected bags would settle it.")
+  }
+
+  rows: List<List<Text>> = to_inspect.map(at => [
+    records.batches[at].name,
+    records.batches[at].tally.unknown.with_noun("unknown bag", "unknown bags"),
+    "exposed only by {labels(records, exposers[at])}",
+  ])
+  paragraph("{verdict} Inspecting these would help:") + indented_table(rows, [])
+}
+
+fn counts(tally: Tally) -> Text {
+  "{tally.spoiled} spoiled, {tally.healthy} healthy, {tally.unknown} unknown"
+}
+
+fn inspected_counts(tally: Tally) -> Text {
+  if tally.healthy == 0 { return "{tally.spoiled} spoiled" }
+  if tally.spoiled == 0 { return "{tally.healthy} healthy" }
+  "{tally.spoiled} spoiled, {tally.healthy} healthy"
+}
+
+fn names(records: Farm, batches: [Size]) -> Text {
+  listed(batches.map(at => records.batches[at].name))
+}
+
+fn labels(records: Farm, sources: [Source]) -> Text {
+  listed(sources.map(source => records.label(source)))
+}
+
+// Joins items as in "a, b and c".
+fn listed(items: [Text]) -> Text {
+  if items.size < 2 { return items.join("") }
+  "{items[..items.size - 1].join(", ")} and {items[items.size - 1]}"
+}
+
+fn paragraph(text: Str) -> Text {
+  wrapping.at_spaces(text, line_width, word => F64(unicode.display_width(word))).join("\n") + "\n"
+}

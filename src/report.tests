@@ -1,0 +1,33 @@
+import ./samples { Shelf, farm_of, shelf }
+
+const clean_shelves: List<Shelf> = [shelf("Clean", "R8", 0, 20), shelf("Clean", "R9", 0, 20)]
+
+// Returns the report as one line with single spaces, so that a test needn't know where it wraps.
+fn words(shelves: [Shelf]) -> Text { trace(farm_of(shelves)).words().list().join(" ") }
+
+test "with nothing to trace, the report says why" {
+  expect words([Shelf { culture: "C", run: "R", unknown: 5 }])
+    == "5 bags: 0 spoiled, 0 healthy, 5 unknown. No bags have been inspected, so there's nothing to trace."
+  expect words(clean_shelves)
+    == "40 bags: 0 spoiled, 40 healthy, 0 unknown. No bags are spoiled, so there's nothing to trace."
+}
+
+test "a clear source isn't called a tie" {
+  report = words([shelf("C", "R1", 15, 5), shelf("C", "R2", 12, 8)] + clean_shelves)
+  expect report.contains("1 culture C suspect") and report.contains("Exposed by culture C:")
+  expect not report.contains("can't tell")
+}
+
+test "a tie that no inspection can break says so" {
+  expect words([shelf("C", "R", 15, 5), shelf("C", "R", 12, 8)] + clean_shelves).contains(
+    "The records can't tell sterilizer run R and culture C apart: they exposed exactly the same inspected bags. No uninspected bags would settle it."
+  )
+}
+
+test "a near tie names the bags that would settle it" {
+  barely_seen = Shelf { culture: "D", run: "R", healthy: 1, unknown: 19 }
+  expect words([shelf("C", "R", 15, 5), shelf("C", "R", 12, 8), barely_seen] + clean_shelves)
+    .contains(
+      "their scores are too close. Inspecting these would help: B2 19 unknown bags exposed only by sterilizer run R"
+    )
+}
