@@ -5,16 +5,18 @@
 import ./diagnosis
 import ./explanation { Explanation }
 import ./farm { Farm, Source }
+import ./search
 
-// Sources that are within this many points, a factor of 20, can't be told apart.
-pub const margin = 130
+// Sources that are within this many points, a factor of 10, can't be told apart.
+pub const margin = 100
 
 // With this many points more than the cost of blame, a factor of 100, the evidence is strong.
 const strong_surplus = 200
 
 pub data Ranked { source: Source, score: Int }
 
-pub type Strength = strong | moderate
+// Weak outbreaks could well be chance, and are only reported if there's nothing better.
+pub type Strength = strong | moderate | weak
 
 pub data Outbreak {
   // The batches with spoiled bags that only this outbreak explains.
@@ -28,6 +30,8 @@ pub data Outbreak {
 // Returns the outbreaks, best supported first.
 pub fn outbreaks(records: Farm) -> List<Outbreak> {
   var found = diagnosis.diagnose(records)
+  is_weak = found.best.blamed.is_empty()
+  if is_weak { found.best = search.leads(found.best, margin) }
   stand_ins = try_stand_ins(edit found.best, found.best.reach.sources())
   var all = List<Outbreak>()
   for blamed, candidates in stand_ins {
@@ -42,13 +46,17 @@ pub fn outbreaks(records: Farm) -> List<Outbreak> {
       spoiled_batches: found.best.own_batches(blamed)
         .filter(at => records.batches[at].tally.spoiled > 0)
         .sorted(),
-      strength: if worth - found.best.cost >= strong_surplus { :strong } else { :moderate },
+      strength: if is_weak { :weak } else { strength_of(worth - found.best.cost) },
       suspects,
       less_likely,
     })
   }
 
   all.sorted_by(outbreak => (-outbreak.suspects[0].score, outbreak.spoiled_batches.first() else 0))
+}
+
+fn strength_of(surplus: Int) -> Strength {
+  if surplus >= strong_surplus { :strong } else { :moderate }
 }
 
 // A source, and how the explanation's total changes if it takes the place of a blamed one.
@@ -87,7 +95,7 @@ fn divide(sources: [Ranked]) -> (List<Ranked>, List<Ranked>) {
 
   // A source is a suspect unless some other beats it by more than the margin.
   claim every one in sources {
-    result.0.has(one) == (every other in sources { other.score - one.score <= 130 })
+    result.0.has(one) == (every other in sources { other.score - one.score <= 100 })
   }
 
   claim every one in sources { result.1.has(one) == not result.0.has(one) }

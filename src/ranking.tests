@@ -54,3 +54,14 @@ test "an ancestor that nearly fits two outbreaks is a suspect in both" {
     shelf("E", "R3", 20, 0),
   ]) == ["R3 Master", "C Master"]
 }
+
+test "a few spoiled bags give weak leads, and equal ones are all given" {
+  shelves = [
+    shelf("C", "R1", 3, 7),
+    shelf("C", "R2", 0, 10),
+    shelf("D", "R3", 3, 7),
+    shelf("D", "R2", 0, 10),
+  ]
+  expect suspects(shelves) == ["R1 B0", "R3 B2"]
+  expect outbreaks(farm_of(shelves + clean_shelves)).all(outbreak => outbreak.strength is :weak)
+}

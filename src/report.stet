@@ -32,6 +32,8 @@ fn summary(records: Farm, outbreaks: [Outbreak]) -> Text {
     "No bags are spoiled, so there's nothing to trace."
   } else if outbreaks.is_empty() {
     "No source stands out from the farm's ordinary losses."
+  } else if outbreaks[0].strength is :weak {
+    "No source stands out from the farm's ordinary losses, so these are only leads."
   } else {
     "The spoiled bags point to {outbreaks.size.with_noun("outbreak", "outbreaks")}."
   }
@@ -42,13 +44,15 @@ fn summary(records: Farm, outbreaks: [Outbreak]) -> Text {
 fn heading(records: Farm, outbreak: Outbreak, number: Int) -> Text {
   spoiled =
     records.tally_of(outbreak.spoiled_batches).spoiled.with_noun("spoiled bag", "spoiled bags")
+  title = if outbreak.strength is :weak { "LEAD" } else { "OUTBREAK" }
   evidence = match outbreak.strength {
     :strong => "strong evidence"
     :moderate => "moderate evidence"
+    :weak => "weak evidence, which could be chance"
   }
 
   paragraph(
-    "OUTBREAK {number} ({evidence}): {spoiled} in {names(records, outbreak.spoiled_batches)}"
+    "{title} {number} ({evidence}): {spoiled} in {names(records, outbreak.spoiled_batches)}"
   )
 }
 

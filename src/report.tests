@@ -31,3 +31,9 @@ test "a near tie names the bags that would settle it" {
       "their scores are too close. Inspecting these would help: B2 19 unknown bags exposed only by sterilizer run R"
     )
 }
+
+test "a weak lead isn't called an outbreak" {
+  report = words([shelf("C", "R1", 1, 0), shelf("C", "R2", 0, 1)])
+  expect report.contains("so these are only leads. LEAD 1 (weak evidence, which could be chance)")
+  expect report.contains("1 sterilizer run R1 suspect") and not report.contains("OUTBREAK")
+}

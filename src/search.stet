@@ -40,6 +40,22 @@ pub fn narrower_than(best: Explanation, source: Size) -> List<Size> {
   shared.filter_map((other, count) => if count < contaminated.size { other } else { none })
 }
 
+// For when no source is worth its cost. Blames the one with the most points, and then any that
+// comes within `margin` of it for other batches, in an explanation where blame costs nothing.
+pub fn leads(empty: Explanation, margin: Int) -> Explanation {
+  var leads = Explanation(empty.reach, empty.points, 0)
+  by_gain = empty.reach.sources().sorted_by(source => -empty.gain(source).net())
+  first = by_gain.first() else return leads
+  least = max(empty.gain(first).net() - margin, 1)
+  for source in by_gain {
+    if leads.gain(source).net() >= least and leads.rivals_of(source).is_empty() {
+      leads.blame(source)
+    }
+  }
+
+  leads
+}
+
 type Offer { source: Size, purity: F64 }
 
 fn is_purer(a: Offer, b: Offer) -> Bool { (-a.purity, a.source) < (-b.purity, b.source) }
