@@ -25,6 +25,13 @@ pub data Outbreak {
   // These two are in order of score. The first is never empty.
   suspects: List<Ranked>,
   less_likely: List<Ranked>,
+  // If several separate causes fit nearly as well as one, this has the candidates for each.
+  separate_causes: List<List<Source>>,
+}
+
+// Returns every source that the records leave under suspicion, alone or with others.
+pub fn Outbreak.suspected(self) -> Set<Source> {
+  Set.of(@suspects.map(suspect => suspect.source) + @separate_causes.flat_map(cause => cause))
 }
 
 // Returns the outbreaks, best supported first.
@@ -42,6 +49,7 @@ pub fn outbreaks(records: Farm) -> List<Outbreak> {
     })
 
     (suspects, less_likely) = divide(ranked)
+    causes: List<List<Size>> = if is_weak { [] } else { separate_causes(edit found.best, blamed) }
     all.push(Outbreak {
       spoiled_batches: found.best.own_batches(blamed)
         .filter(at => records.batches[at].tally.spoiled > 0)
@@ -49,6 +57,7 @@ pub fn outbreaks(records: Farm) -> List<Outbreak> {
       strength: if is_weak { :weak } else { strength_of(worth - found.best.cost) },
       suspects,
       less_likely,
+      separate_causes: causes.map(cause => cause.map(at => found.sources[at])),
     })
   }
 
@@ -87,6 +96,27 @@ fn try_stand_ins(edit best: Explanation, pool: [Size]) -> Map<Size, List<StandIn
   }
 
   stand_ins
+}
+
+// Tries several narrower sources in place of a blamed one, as with two failed runs in place of
+// their common culture. It leaves the explanation as it found it.
+fn separate_causes(edit best: Explanation, blamed: Size) -> List<List<Size>> {
+  pool = search.narrower_than(best, blamed).sorted()
+  before = best.total
+  trial = search.split(edit best, blamed)
+  slack = margin - (before - best.total)
+  var causes = List<List<Size>>()
+  if trial.blamed.size > 1 and slack >= 0 {
+    stand_ins = try_stand_ins(edit best, pool)
+    for cause in trial.blamed {
+      causes.push(
+        stand_ins[cause].filter(other => other.change >= -slack).map(other => other.source)
+      )
+    }
+  }
+
+  best.undo(trial)
+  causes
 }
 
 // Divides sources into those that can't be told from the best, and the rest.

@@ -18,7 +18,8 @@ pub fn trace(records: Farm) -> Text {
     sections.push(heading(records, outbreak, at + 1))
     sections.push(ranking_table(records, outbreak))
     if outbreak.suspects.size > 1 { sections.push(tie(records, outbreak.suspects)) }
-    for suspect in outbreak.suspects { sections.push(exposure.describe(records, suspect.source)) }
+    if not outbreak.separate_causes.is_empty() { sections.push(separate_causes(records, outbreak)) }
+    for source in outbreak.suspected() { sections.push(exposure.describe(records, source)) }
   }
 
   sections.join("\n")
@@ -57,7 +58,12 @@ fn heading(records: Farm, outbreak: Outbreak, number: Int) -> Text {
 }
 
 fn ranking_table(records: Farm, outbreak: Outbreak) -> Text {
-  shown = outbreak.suspects + outbreak.less_likely.first_items(less_likely_shown)
+  suspected = outbreak.suspected()
+  var shown = outbreak.suspects
+  for at, other in outbreak.less_likely {
+    if at < less_likely_shown or suspected.has(other.source) { shown.push(other) }
+  }
+
   leader = Set.of(records.exposed_by(shown[0].source))
   var rows: List<List<Text>> = [
     [
@@ -76,7 +82,14 @@ fn ranking_table(records: Farm, outbreak: Outbreak) -> Text {
   for at, Ranked { source, score } in shown {
     if at > 0 and score < shown[at - 1].score { rank = at + 1 }
     exposed = records.exposed_by(source)
-    verdict = if at < outbreak.suspects.size { "suspect" } else { "less likely" }
+    verdict = if at < outbreak.suspects.size {
+      "suspect"
+    } else if suspected.has(source) {
+      "partial suspect"
+    } else {
+      "less likely"
+    }
+
     comparison = if at == 0 { "" } else { compare(records, Set.of(exposed), leader) }
     rows.push(
       ["{rank}", records.label(source), verdict, "{score}"]
@@ -127,6 +140,14 @@ fn tie(records: Farm, suspects: [Ranked]) -> Text {
     "exposed only by {labels(records, exposers[at])}",
   ])
   paragraph("{verdict} Inspecting these would help:") + indented_table(rows, [])
+}
+
+fn separate_causes(records: Farm, outbreak: Outbreak) -> Text {
+  causes: List<List<Text>> =
+    outbreak.separate_causes.map(cause => [cause.map(source => records.label(source)).join(" or ")])
+  paragraph(
+    "The records can't tell one source from these {causes.size} separate causes, which together fit nearly as well:"
+  ) + indented_table(causes, [])
 }
 
 fn counts(tally: Tally) -> Text {

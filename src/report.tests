@@ -37,3 +37,19 @@ test "a weak lead isn't called an outbreak" {
   expect report.contains("so these are only leads. LEAD 1 (weak evidence, which could be chance)")
   expect report.contains("1 sterilizer run R1 suspect") and not report.contains("OUTBREAK")
 }
+
+test "two failed runs that fit nearly as well as their culture are reported with what they exposed" {
+  shelves = [
+    shelf("C", "R1", 15, 5),
+    shelf("C", "R2", 12, 8),
+    shelf("C", "R3", 0, 15),
+    Shelf { culture: "D", run: "R2", unknown: 20 },
+  ]
+  report = words(shelves + clean_shelves)
+  expect report.contains("1 culture C suspect")
+    and report.contains("sterilizer run R2 partial suspect")
+  expect report.contains(
+    "2 separate causes, which together fit nearly as well: sterilizer run R1 or bag batch B0 sterilizer run R2 or bag batch B1"
+  )
+  expect report.contains("Exposed by sterilizer run R2: 2 batches")
+}
