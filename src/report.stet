@@ -3,13 +3,16 @@ import unicode
 import unicode/wrapping
 import ./bags { Tally }
 import ./exposure { cells, indented_table }
-import ./farm { Farm, Source }
+import ./farm { Farm, Kind, Source }
 import ./ranking { Outbreak, Ranked }
 
 const line_width = 100.0
 
 // Every suspect is shown, and then this many of the sources that rank below them.
 const less_likely_shown = 5
+
+// Unexplained losses of more than one bag in this many get a warning.
+const worrying_one_in = 10
 
 pub fn trace(records: Farm) -> Text {
   outbreaks = ranking.outbreaks(records)
@@ -22,6 +25,16 @@ pub fn trace(records: Farm) -> Text {
     for source in outbreak.suspected() { sections.push(exposure.describe(records, source)) }
   }
 
+  at_risk = Set.of(
+    outbreaks
+      .flat_map(outbreak => outbreak.suspected().keys())
+      .flat_map(source => records.exposed_by(source))
+  )
+  if not at_risk.is_empty() {
+    sections.push(at_risk_list(records, at_risk.keys().sorted()))
+  }
+
+  if records.tally().spoiled > 0 { sections.push(elsewhere(records, at_risk)) }
   sections.join("\n")
 }
 
@@ -150,6 +163,41 @@ fn separate_causes(records: Farm, outbreak: Outbreak) -> Text {
   ) + indented_table(causes, [])
 }
 
+fn at_risk_list(records: Farm, at_risk: [Size]) -> Text {
+  var text = "TO PULL OR CHECK: all that any suspect exposed\n"
+  for kind in Kind.all {
+    batches = at_risk.filter(at => records.batches[at].kind == kind)
+    if not batches.is_empty() {
+      text += paragraph("{kind.name}: {names(records, batches)}", "  ")
+    }
+  }
+
+  text
+}
+
+// Accounts for the bags that no suspect exposed, which are what the suspects were compared with.
+fn elsewhere(records: Farm, at_risk: Set<Size>) -> Text {
+  others = List.filled_by(records.batches.size, at => Size(at)).filter(at => not at_risk.has(at))
+  tally = records.tally_of(others)
+  if tally.inspected() == 0 {
+    return paragraph(
+      "No bags outside that list were inspected, so there's nothing to compare it with. A cause that isn't in the records, such as the room's air, would look the same."
+    )
+  }
+
+  spoiled = others.filter(at => records.batches[at].tally.spoiled > 0)
+  var text = "Bags that no suspect exposed: {counts(tally)}."
+  if not spoiled.is_empty() {
+    text += " The spoiled ones are in {names(records, spoiled)}."
+  }
+
+  if tally.spoiled > 1 and tally.spoiled * worrying_one_in > tally.inspected() {
+    text += " That's more than 1 in {worrying_one_in}, so look for a cause that the whole farm shares."
+  }
+
+  paragraph(text)
+}
+
 fn counts(tally: Tally) -> Text {
   "{tally.spoiled} spoiled, {tally.healthy} healthy, {tally.unknown} unknown"
 }
@@ -174,6 +222,11 @@ fn listed(items: [Text]) -> Text {
   "{items[..items.size - 1].join(", ")} and {items[items.size - 1]}"
 }
 
-fn paragraph(text: Str) -> Text {
-  wrapping.at_spaces(text, line_width, word => F64(unicode.display_width(word))).join("\n") + "\n"
+fn paragraph(text: Str, indent: Str = "") -> Text {
+  lines = wrapping.at_spaces(
+    text,
+    line_width - F64(indent.size),
+    word => F64(unicode.display_width(word)),
+  )
+  lines.map(line => "{indent}{line}\n").join("")
 }

@@ -53,3 +53,31 @@ test "two failed runs that fit nearly as well as their culture are reported with
   )
   expect report.contains("Exposed by sterilizer run R2: 2 batches")
 }
+
+test "the list to pull has what each of the tied suspects exposed" {
+  shelves = [
+    shelf("C", "R", 15, 5),
+    shelf("C", "R", 12, 8),
+    Shelf { culture: "C", run: "R2", unknown: 20 },
+    Shelf { culture: "D", run: "R", unknown: 20 },
+  ]
+  expect words(shelves + clean_shelves)
+    .contains("all that any suspect exposed culture: C bags: B0, B1, B2 and B3 Bags")
+}
+
+test "an ancestor that's blamed with no bags to compare comes with a warning" {
+  report = words([shelf("C", "R1", 15, 5), shelf("D", "R2", 12, 8)])
+  expect report.contains("1 culture Master suspect")
+    and report.contains("nothing to compare it with")
+}
+
+test "heavy losses that follow no source are pointed out" {
+  report = words([
+    shelf("C", "R1", 4, 16),
+    shelf("C", "R2", 4, 16),
+    shelf("D", "R1", 4, 16),
+    shelf("D", "R2", 4, 16),
+  ])
+  expect report.contains("No source stands out from the farm's ordinary losses.")
+  expect report.contains("The spoiled ones are in B0, B1, B2 and B3. That's more than 1 in 10")
+}

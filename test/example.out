@@ -34,3 +34,10 @@ Exposed by culture Oyster-3: 7 batches, with 56 bags
   B4        bags     2026-03-09       13        7        0  from G3
   B5        bags     2026-03-10        9        6        5  from G4
   B8        bags     2026-03-16        0        0       16  from G6
+
+TO PULL OR CHECK: all that any suspect exposed
+  culture: Oyster-3
+  grain: G3, G4, G5 and G6
+  bags: B4, B5, B7 and B8
+
+Bags that no suspect exposed: 1 spoiled, 99 healthy, 0 unknown. The spoiled ones are in B1.
