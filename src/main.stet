@@ -3,10 +3,12 @@ import cli
 import io
 import system
 import ./exposure
+import ./farm { Farm }
 import ./records
 import ./report
 import ./rows { Broken, Texts }
 import ./sheet { File }
+import ./warnings
 
 // Traces spoiled mushroom bags to their likely sources. FOLDER holds these three files:
 //   transfers.csv    date,from,to,kind,count
@@ -20,24 +22,28 @@ Command is cli.Cli
 
 type UnknownName { name: Text }
 
-fn read_texts(folder: Path) -> Texts {
-  Texts {
+fn load(folder: Path) -> Farm {
+  parsed = rows.parse(Texts {
     transfers: read_file(folder, :transfers),
     runs: read_file(folder, :runs),
     inspections: read_file(folder, :inspections),
-  }
+  })
+
+  linked = records.link(parsed)
+  for warning in warnings.find(parsed) { io.print_error("warning: {warning}") }
+  linked
 }
 
 fn read_file(folder: Path, file: File) -> Text { io.read_text("{folder}/{file.file_name()}") }
 
 fn answer(command: Command) -> Text {
   match command {
-    :trace(folder) => report.trace(records.load(read_texts(folder.path())))
+    :trace(folder) => report.trace(load(folder.path()))
     :exposed(folder, name) => {
-      farm = records.load(read_texts(folder.path()))
-      sources = farm.sources_named(name)
+      linked = load(folder.path())
+      sources = linked.sources_named(name)
       if sources.is_empty() { fail UnknownName { name } }
-      sources.map(source => exposure.describe(farm, source)).join("\n")
+      sources.map(source => exposure.describe(linked, source)).join("\n")
     }
   }
 }

@@ -68,6 +68,16 @@ test "broken records are all listed, and nothing is traced" with scenarios {
   })
 }
 
+test "a doubtful record gets a warning, and is still used" with scenarios {
+  with_example(() => {
+    write_file("farm/inspections.csv", "{inspections.utf8_lossy()}2025-03-09,B1,30,0\n")
+    expect run_command("trace farm") == CommandResult {
+      stdout: example_report.utf8_lossy(),
+      stderr: "warning: inspections.csv:9: B1 was inspected before it was made on 2026-02-23\n",
+    }
+  })
+}
+
 test "a wrong name or folder exits with 2" with scenarios {
   with_example(() => {
     expect run_command("exposed farm R9")

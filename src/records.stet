@@ -4,11 +4,10 @@ import graph
 import unicode
 import ./bags { Inspection }
 import ./farm { Batch, Farm, Run }
-import ./rows { Broken, Finding, Sterilization, Texts, Transfer }
+import ./rows { Broken, Finding, Rows, Sterilization, Transfer }
 import ./sheet { File, Problem }
 
-pub fn load(texts: Texts) -> Farm {
-  parsed = rows.parse(texts)
+pub fn link(parsed: Rows) -> Farm {
   var builder = Builder {}
   builder.add_batches(parsed.transfers)
   builder.link_batches(parsed.transfers)

@@ -5,7 +5,9 @@ const lineage: List<Str> = [
   "2026-03-01,,C,culture,", "2026-03-08,C,G,grain,", "2026-03-20,G,B,bags,10",
 ]
 
-fn problems(records: Texts) -> List<Text> {
+fn load(records: rows.Texts) -> Farm { link(rows.parse(records)) }
+
+fn problems(records: rows.Texts) -> List<Text> {
   _ = load(records) catch broken { return broken.problems.map(problem => problem.describe()) }
   []
 }

@@ -31,5 +31,7 @@ pub fn farm_of(shelves: [Shelf]) -> Farm {
     if spoiled + healthy > 0 { inspections.push("2026-04-01,B{at},{healthy},{spoiled}") }
   }
 
-  records.load(texts([transfers.join("\n")], [runs.join("\n")], [inspections.join("\n")]))
+  records.link(
+    rows.parse(texts([transfers.join("\n")], [runs.join("\n")], [inspections.join("\n")]))
+  )
 }
