@@ -31,12 +31,16 @@ pub type Explanation {
   pub readonly total: Int,
   // For each batch, the blamed sources that expose it.
   blamed_for: List<List<Size>>,
+  // For each blamed source, the points of its own batches. Adding those up on demand takes minutes
+  // when a source that exposes a whole large farm is blamed.
+  worths: List<Int>,
 }
 
 // Starts with no source blamed.
 pub fn Explanation.new(reach: Frozen<Reach>, points: [Int], cost: Int) -> Explanation {
   blamed_for = List.filled(points.size, List<Size>())
-  Explanation { reach, points, cost, blamed: Set(), total: 0, blamed_for }
+  worths = List.filled(reach.batches_of.size, 0)
+  Explanation { reach, points, cost, blamed: Set(), total: 0, blamed_for, worths }
 }
 
 pub fn Explanation.explains(self, batch: Size) -> Bool { not @blamed_for[batch].is_empty() }
@@ -62,9 +66,11 @@ pub fn Explanation.own_batches(self, source: Size) -> List<Size> {
   @reach.batches_of[source].filter(batch => @blamed_for[batch].all(other => other == source))
 }
 
-// Returns the points that would be lost without a source.
+// Returns the points that would be lost without a blamed source.
 pub fn Explanation.worth(self, source: Size) -> Int {
-  @own_batches(source).sum(batch => @points[batch])
+  require @blamed.has(source)
+
+  @worths[source]
 }
 
 // Returns the other blamed sources that expose a contaminated batch of this one's, in order.
@@ -91,17 +97,24 @@ pub fn Explanation.rivals_of(self, source: Size) -> List<Size> {
 pub fn Explanation.blame(edit self, source: Size) {
   require not @blamed.has(source)
 
-  @total += @gain(source).net() - @cost
+  @worths[source] = @gain(source).net()
+  @total += @worths[source] - @cost
   @blamed.add(source)
-  for batch in @reach.batches_of[source] { @blamed_for[batch].push(source) }
+  for batch in @reach.batches_of[source] {
+    if @blamed_for[batch] is [only] { @worths[only] -= @points[batch] }
+    @blamed_for[batch].push(source)
+  }
 }
 
 pub fn Explanation.acquit(edit self, source: Size) {
   require @blamed.has(source)
 
+  @total -= @worths[source] - @cost
   _ = @blamed.swap_remove(source)
-  for batch in @reach.batches_of[source] { @blamed_for[batch].retain(other => other != source) }
-  @total -= @gain(source).net() - @cost
+  for batch in @reach.batches_of[source] {
+    @blamed_for[batch].retain(other => other != source)
+    if @blamed_for[batch] is [only] { @worths[only] += @points[batch] }
+  }
 }
 
 // A change to an explanation, which has been made and can be undone.

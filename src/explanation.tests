@@ -22,6 +22,10 @@ test "the total counts each exposed batch once, less the cost of each source" (
     exposed = Set.of(explanation.blamed.keys().flat_map(blamed => batches_of[blamed]))
     expect explanation.total
       == exposed.keys().sum(batch => batch_points[batch]) - 200 * explanation.blamed.size
+    for blamed in explanation.blamed {
+      expect explanation.worth(blamed)
+        == explanation.own_batches(blamed).sum(batch => batch_points[batch])
+    }
   }
 }
 

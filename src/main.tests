@@ -96,3 +96,28 @@ test "a reader that goes away ends the tool with 141" with scenarios {
     expect process.wait_for_exit(1m) == 141
   })
 }
+
+test "damage at any byte is refused or traced, and never crashes the program" {
+  new_byte: u8? = each(none, ',', '\n', '"', '0', '3', ' ')
+  damaged_file = each(0..3)
+  originals: List<List<u8>> = [transfers, runs, inspections]
+  for at in 0..originals[damaged_file].size {
+    var files = copy originals
+    if new_byte is some(byte) {
+      files[damaged_file][at] = byte
+    } else {
+      files[damaged_file].truncate(at)
+    }
+
+    texts = Texts {
+      transfers: files[0].utf8_lossy(),
+      runs: files[1].utf8_lossy(),
+      inspections: files[2].utf8_lossy(),
+    }
+
+    parsed = rows.parse(texts) catch _ { continue }
+    linked = records.link(parsed) catch _ { continue }
+    _ = warnings.find(parsed)
+    expect report.trace(linked).contains(" spoiled, ")
+  }
+}
