@@ -11,6 +11,9 @@ const line_width = 100.0
 // Every suspect is shown, and then this many of the sources that rank below them.
 const less_likely_shown = 5
 
+// How many batches with unexplained spoiled bags are named.
+const strays_shown = 10
+
 // Unexplained losses of more than one bag in this many get a warning.
 const worrying_one_in = 10
 
@@ -188,7 +191,7 @@ fn elsewhere(records: Farm, at_risk: Set<Size>) -> Text {
   spoiled = others.filter(at => records.batches[at].tally.spoiled > 0)
   var text = "Bags that no suspect exposed: {counts(tally)}."
   if not spoiled.is_empty() {
-    text += " The spoiled ones are in {names(records, spoiled)}."
+    text += " The spoiled ones are in {worst_of(records, spoiled)}."
   }
 
   if tally.spoiled > 1 and tally.spoiled * worrying_one_in > tally.inspected() {
@@ -198,8 +201,20 @@ fn elsewhere(records: Farm, at_risk: Set<Size>) -> Text {
   paragraph(text)
 }
 
+// A large farm has a stray spoiled bag in most of its batches, so only the worst are named.
+fn worst_of(records: Farm, spoiled: [Size]) -> Text {
+  worst = spoiled.sorted_by(at => -records.batches[at].tally.spoiled)
+  var items = worst.first_items(strays_shown)
+    .map(at => "{records.batches[at].name} ({records.batches[at].tally.spoiled})")
+  if worst.size > strays_shown {
+    items.push((worst.size - strays_shown).with_noun("other batch", "other batches"))
+  }
+
+  listed(items)
+}
+
 fn counts(tally: Tally) -> Text {
-  "{tally.spoiled} spoiled, {tally.healthy} healthy, {tally.unknown} unknown"
+  "{tally.spoiled.with_commas()} spoiled, {tally.healthy.with_commas()} healthy, {tally.unknown.with_commas()} unknown"
 }
 
 fn inspected_counts(tally: Tally) -> Text {

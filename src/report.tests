@@ -79,5 +79,13 @@ test "heavy losses that follow no source are pointed out" {
     shelf("D", "R2", 4, 16),
   ])
   expect report.contains("No source stands out from the farm's ordinary losses.")
-  expect report.contains("The spoiled ones are in B0, B1, B2 and B3. That's more than 1 in 10")
+  expect report.contains(
+    "The spoiled ones are in B0 (4), B1 (4), B2 (4) and B3 (4). That's more than 1 in 10"
+  )
+}
+
+test "only the worst of many unexplained batches are named" {
+  shelves = List.filled_by(12, n => shelf("C", "R", if n == 11 { 2 } else { 1 }, 39))
+  expect words(shelves).contains("The spoiled ones are in B11 (2), B0 (1), ")
+  expect words(shelves).ends_with(" and 2 other batches.")
 }

@@ -40,4 +40,4 @@ TO PULL OR CHECK: all that any suspect exposed
   grain: G3, G4, G5 and G6
   bags: B4, B5, B7 and B8
 
-Bags that no suspect exposed: 1 spoiled, 99 healthy, 0 unknown. The spoiled ones are in B1.
+Bags that no suspect exposed: 1 spoiled, 99 healthy, 0 unknown. The spoiled ones are in B1 (1).
