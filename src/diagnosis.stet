@@ -1,5 +1,4 @@
 // Finds a farm's best explanation, together with its ordinary loss rate. Each depends on the other.
-import ./bags { Tally }
 import ./explanation { Explanation, Reach }
 import ./farm { Farm, Source }
 import ./scoring { LossRate }
@@ -22,12 +21,23 @@ pub fn diagnose(records: Farm) -> Diagnosis {
 
   // From a low rate, heavy losses all over the farm get pinned on everyone's ancestor. From the
   // farm's overall rate, an outbreak that took in most of the farm looks ordinary. So try both.
-  from_low = settle(records, reach, scoring.loss_rate(Tally {}))
+  from_low = settle(records, reach, scoring.typical_loss_rate())
   from_overall = settle(records, reach, scoring.loss_rate(records.tally()))
   Diagnosis {
     sources,
     best: if from_low.fit > from_overall.fit { from_low.best } else { from_overall.best },
   }
+}
+
+// For when nothing is blamed. That may be because there are too few other bags to show that the
+// losses aren't ordinary, so leads are weighed against a typical farm's loss rate and not this
+// farm's.
+pub fn Diagnosis.leads(self, records: Farm, margin: Int) -> Explanation {
+  search.leads(@best.reach, points_at(records, scoring.typical_loss_rate()), margin)
+}
+
+fn points_at(records: Farm, rate: LossRate) -> List<Int> {
+  records.batches.map(batch => scoring.points(batch.tally, rate))
 }
 
 type Attempt { best: Explanation, fit: Int }
@@ -44,8 +54,8 @@ fn settle(records: Farm, reach: Frozen<Reach>, start: LossRate) -> Attempt {
 }
 
 fn attempt(records: Farm, reach: Frozen<Reach>, rate: LossRate) -> Attempt {
-  points = records.batches.map(batch => scoring.points(batch.tally, rate))
-  var best = Explanation(reach, points, scoring.cost_of_blame(reach.batches_of.size))
+  var best =
+    Explanation(reach, points_at(records, rate), scoring.cost_of_blame(reach.batches_of.size))
   search.improve(edit best)
   Attempt { fit: scoring.baseline(records.tally(), rate) + best.total, best }
 }

@@ -38,7 +38,7 @@ pub fn Outbreak.suspected(self) -> Set<Source> {
 pub fn outbreaks(records: Farm) -> List<Outbreak> {
   var found = diagnosis.diagnose(records)
   is_weak = found.best.blamed.is_empty()
-  if is_weak { found.best = search.leads(found.best, margin) }
+  if is_weak { found.best = found.leads(records, margin) }
   stand_ins = try_stand_ins(edit found.best, found.best.reach.sources())
   var all = List<Outbreak>()
   for blamed, candidates in stand_ins {

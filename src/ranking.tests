@@ -65,3 +65,9 @@ test "a few spoiled bags give weak leads, and equal ones are all given" {
   expect suspects(shelves) == ["R1 B0", "R3 B2"]
   expect outbreaks(farm_of(shelves + clean_shelves)).all(outbreak => outbreak.strength is :weak)
 }
+
+test "moderate losses with few other bags to compare still give leads" {
+  records = farm_of(List.filled(6, shelf("C", "R", 5, 15)) + [shelf("D", "R2", 0, 20)])
+  [lead] = outbreaks(records) else panic("there's one lead")
+  expect lead.suspects.map(one => records.name(one.source)) == ["R", "C"]
+}

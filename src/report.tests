@@ -71,21 +71,37 @@ test "an ancestor that's blamed with no bags to compare comes with a warning" {
     and report.contains("nothing to compare it with")
 }
 
-test "heavy losses that follow no source are pointed out" {
+test "heavy losses all over the farm make their ancestor only a lead" {
   report = words([
     shelf("C", "R1", 4, 16),
     shelf("C", "R2", 4, 16),
     shelf("D", "R1", 4, 16),
     shelf("D", "R2", 4, 16),
   ])
-  expect report.contains("No source stands out from the farm's ordinary losses.")
   expect report.contains(
-    "The spoiled ones are in B0 (4), B1 (4), B2 (4) and B3 (4). That's more than 1 in 10"
+    "No source stands out from the farm's ordinary losses, so these are only leads."
+  )
+  expect report.contains("1 culture Master suspect")
+    and report.contains("nothing to compare it with")
+}
+
+test "heavy losses beside an outbreak are pointed out" {
+  report = words([
+    shelf("C", "R1", 20, 0),
+    shelf("C", "R2", 4, 16),
+    shelf("D", "R1", 20, 0),
+    shelf("D", "R2", 4, 16),
+    shelf("E", "R3", 3, 17),
+    shelf("F", "R4", 3, 17),
+  ])
+  expect report.contains(
+    "The spoiled ones are in B1 (4), B3 (4), B4 (3) and B5 (3). That's more than 1 in 10"
   )
 }
 
 test "only the worst of many unexplained batches are named" {
   shelves = List.filled_by(12, n => shelf("C", "R", if n == 11 { 2 } else { 1 }, 39))
+  expect words(shelves).contains("No source stands out from the farm's ordinary losses. Bags")
   expect words(shelves).contains("The spoiled ones are in B11 (2), B0 (1), ")
   expect words(shelves).ends_with(" and 2 other batches.")
 }

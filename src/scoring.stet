@@ -26,6 +26,8 @@ pub fn loss_rate(bags: Tally) -> LossRate {
   min(spoiled / (spoiled + F64(bags.healthy) + assumed_healthy), max_loss_rate)
 }
 
+pub fn typical_loss_rate() -> LossRate { loss_rate(Tally {}) }
+
 // Returns a positive number if the batch looks contaminated, and a negative one if it looks clean.
 pub fn points(batch: Tally, rate: LossRate) -> Int {
   claim if batch.spoiled == 0 and batch.healthy == 0 { result == 0 }

@@ -1,6 +1,6 @@
 // Looks for the explanation with the highest total. Trying every set of sources is out of reach, so
 // it makes a good first choice, and then merges and splits sources for as long as that helps.
-import ./explanation { Change, Explanation, Gain }
+import ./explanation { Change, Explanation, Gain, Reach }
 
 pub fn improve(edit best: Explanation) {
   contenders = best.reach.sources().filter(source => best.gain(source).in_favor > best.cost)
@@ -42,11 +42,11 @@ pub fn narrower_than(best: Explanation, source: Size) -> List<Size> {
 
 // For when no source is worth its cost. Blames the one with the most points, and then any that
 // comes within `margin` of it for other batches, in an explanation where blame costs nothing.
-pub fn leads(empty: Explanation, margin: Int) -> Explanation {
-  var leads = Explanation(empty.reach, empty.points, 0)
-  by_gain = empty.reach.sources().sorted_by(source => -empty.gain(source).net())
-  first = by_gain.first() else return leads
-  least = max(empty.gain(first).net() - margin, 1)
+pub fn leads(reach: Frozen<Reach>, points: [Int], margin: Int) -> Explanation {
+  var leads = Explanation(reach, points, 0)
+  gains = reach.sources().map(source => leads.gain(source).net())
+  by_gain = reach.sources().sorted_by(source => -gains[source])
+  least = max((gains.max() else return leads) - margin, 1)
   for source in by_gain {
     if leads.gain(source).net() >= least and leads.rivals_of(source).is_empty() {
       leads.blame(source)
