@@ -18,3 +18,19 @@
    ancestor.
 5. When the records can't tell two sources apart, the report names both and says so.
 6. A broken record is never skipped in silence.
+
+## Other rules
+- A batch that was split over two runs counts as wholly exposed to both.
+- Contamination only travels downstream. A suspect run doesn't expose the culture that seeded its
+  grain, and a suspect batch doesn't expose the others in its run.
+- Any kind of batch can seed any other, as when a culture is cloned from a bag.
+- Dates pick the latest inspection, order the lists and raise warnings. They don't limit exposure.
+- Two inspections of one batch on one day have to agree, and its spoiled count can't go down.
+- All rows for one batch have to agree on its kind and count, and all rows for one run on its date.
+- If a run and a batch share a name, `exposed` lists both.
+- Files have to be UTF-8. Commas, semicolons, tabs or bars can separate their cells.
+- Ordinary losses are estimated from the bags that no blamed source exposed, up to 1 in 3. Leads are
+  weighed against 1 in 50.
+- A ranking shows every suspect, and the five best of the other sources.
+- The report warns if more than 1 in 10 of the inspected bags that no suspect exposed are spoiled,
+  or if none of those were inspected.
