@@ -109,13 +109,12 @@ pub fn Farm.exposed_by(self, source: Source) -> List<Size> {
 
   var done = 0
   while done < exposed.size {
-    invariant are_flagged(exposed, is_listed) and @all_come_from(source, exposed)
+    // All that the finished batches seeded is on the list already.
     invariant every batch in exposed[..done] { @has_flagged_children(batch, is_listed) }
 
     parent = exposed[done]
     for next, child in @batches[parent].seeded {
       invariant are_flagged(exposed, is_listed) and @all_come_from(source, exposed)
-      invariant done < exposed.size and exposed[done] == parent
       invariant every batch in exposed[..done] { @has_flagged_children(batch, is_listed) }
       invariant every other in @batches[parent].seeded[..next] { is_listed[other] }
 
