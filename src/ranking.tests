@@ -71,3 +71,47 @@ test "moderate losses with few other bags to compare still give leads" {
   [lead] = outbreaks(records) else panic("there's one lead")
   expect lead.suspects.map(one => records.name(one.source)) == ["R", "C"]
 }
+
+// With few cultures and runs, generated shelves often share them.
+type Few = Int where 0 <= it < 3
+
+table Amount | bags: Int {
+  zero       | 0
+  one        | 1
+  several    | 7
+  many       | 40
+  huge       | 2_000_000_000
+}
+
+data AnyShelf { culture: Few, run: Few, spoiled: Amount, healthy: Amount }
+
+test "on any farm, suspects exposed spoiled bags, and their look-alikes are suspects too" (
+  drawn: List<AnyShelf>,
+) {
+  records = farm_of(drawn.map(one => Shelf {
+    culture: "C{one.culture}",
+    run: "R{one.run}",
+    spoiled: one.spoiled.bags,
+    healthy: one.healthy.bags,
+    unknown: 1,
+  }))
+
+  inspected = Map.of(
+    records.sources(),
+    source => (
+      source,
+      records.exposed_by(source).filter(at => records.batches[at].tally.inspected() > 0).sorted(),
+    ),
+  )
+
+  for outbreak in outbreaks(records) {
+    for Ranked { source, score } in outbreak.suspects {
+      expect records.tally_of(inspected[source]).spoiled > 0
+      for other, batches in inspected {
+        if batches == inspected[source] {
+          expect outbreak.suspects.has(Ranked { source: other, score })
+        }
+      }
+    }
+  }
+}
