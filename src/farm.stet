@@ -109,6 +109,9 @@ pub fn Farm.exposed_by(self, source: Source) -> List<Size> {
 
   var done = 0
   while done < exposed.size {
+    // The flags mirror the list, which has only what came from the source.
+    invariant are_flagged(exposed, is_listed) and @all_come_from(source, exposed)
+
     // All that the finished batches seeded is on the list already.
     invariant every batch in exposed[..done] { @has_flagged_children(batch, is_listed) }
 
