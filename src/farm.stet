@@ -33,6 +33,8 @@ pub data Farm { batches: List<Batch>, runs: List<Run> }
 pub type Source = batch(Size) | run(Size)
 
 pub fn Farm.sources(self) -> List<Source> {
+  claim every source: Source { result.has(source) == @has(source) }
+
   var sources = List.filled_by(@runs.size, at => Source.run(at))
   for at in 0..@batches.size { sources.push(:batch(at)) }
   sources
@@ -65,15 +67,27 @@ pub fn Farm.sources_named(self, name: Str) -> List<Source> {
 }
 
 pub fn Farm.tally(self) -> Tally {
+  claim result.spoiled == @batches.sum(batch => batch.tally.spoiled)
+  claim result.healthy == @batches.sum(batch => batch.tally.healthy)
+  claim result.unknown == @batches.sum(batch => batch.tally.unknown)
+
   var total = Tally {}
   for batch in @batches { total.add(batch.tally) }
   total
 }
 
 pub fn Farm.tally_of(self, batches: [Size]) -> Tally {
+  claim result.spoiled == batches.sum(at => @bags_in(at).spoiled)
+  claim result.healthy == batches.sum(at => @bags_in(at).healthy)
+  claim result.unknown == batches.sum(at => @bags_in(at).unknown)
+
   var total = Tally {}
   for at in batches { total.add(@batches[at].tally) }
   total
+}
+
+spec fn Farm.bags_in(self, at: Size) -> Tally {
+  if at < @batches.size { @batches[at].tally } else { Tally {} }
 }
 
 // Returns the batches that a source would contaminate at first hand.
@@ -103,6 +117,9 @@ pub fn Farm.exposed_by(self, source: Source) -> List<Size> {
   // It has nothing else.
   claim @all_come_from(source, result)
 
+  // No batch is listed twice, so its bags and its points are only counted once.
+  claim result.all_distinct(batch => batch)
+
   var exposed = Set.of(@touched_by(source)).keys()
   var is_listed = List.filled(@batches.size, false)
   for batch in exposed { is_listed[batch] = true }
@@ -111,6 +128,7 @@ pub fn Farm.exposed_by(self, source: Source) -> List<Size> {
   while done < exposed.size {
     // The flags mirror the list, which has only what came from the source.
     invariant are_flagged(exposed, is_listed) and @all_come_from(source, exposed)
+    invariant exposed.all_distinct(batch => batch)
 
     // All that the finished batches seeded is on the list already.
     invariant every batch in exposed[..done] { @has_flagged_children(batch, is_listed) }
@@ -118,6 +136,7 @@ pub fn Farm.exposed_by(self, source: Source) -> List<Size> {
     parent = exposed[done]
     for next, child in @batches[parent].seeded {
       invariant are_flagged(exposed, is_listed) and @all_come_from(source, exposed)
+      invariant exposed.all_distinct(batch => batch)
       invariant every batch in exposed[..done] { @has_flagged_children(batch, is_listed) }
       invariant every other in @batches[parent].seeded[..next] { is_listed[other] }
 
