@@ -43,9 +43,13 @@ pub fn tally(count: u32, inspections: [Inspection]) -> Tally {
     every seen in inspections { seen.spoiled <= result.spoiled }
   }
 
+  // Inspections are refused only if they can't all be right, and then always.
+  claim succeeds == are_possible(count, inspections)
+
   by_date = inspections.sorted_by(inspection => inspection.date)
   for at, inspection in by_date {
     invariant every seen in by_date[..at] { seen.spoiled <= by_date[at - 1].spoiled }
+    invariant are_possible(count, by_date[..at])
 
     if Int(inspection.healthy) + inspection.spoiled > count {
       fail Conflict.too_many_bags(inspection)
@@ -59,6 +63,17 @@ pub fn tally(count: u32, inspections: [Inspection]) -> Tally {
     spoiled: latest.spoiled,
     healthy: latest.healthy,
     unknown: count - latest.spoiled - latest.healthy,
+  }
+}
+
+// No inspection counts more bags than there are, those of one day agree, and spoiled bags stay
+// spoiled.
+pub spec fn are_possible(count: Int, inspections: [Inspection]) -> Bool {
+  every one in inspections {
+    one.healthy + one.spoiled <= count and every other in inspections {
+      (one.date != other.date or one.healthy == other.healthy)
+        and (one.date > other.date or one.spoiled <= other.spoiled)
+    }
   }
 }
 
