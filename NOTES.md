@@ -29,6 +29,8 @@
 - All rows for one batch have to agree on its kind and count, and all rows for one run on its date.
 - If a run and a batch share a name, `exposed` lists both.
 - Files have to be UTF-8. Commas, semicolons, tabs or bars can separate their cells.
+- Two stray quotes, such as ditto marks, would hide the rows between them in one cell. So a cell of
+  several lines is refused if it has two separators, and a date that stands alone like a row's.
 - Ordinary losses are estimated from the bags that no blamed source exposed, up to 1 in 3. Leads are
   weighed against 1 in 50.
 - A ranking shows every suspect, and the five best of the other sources.

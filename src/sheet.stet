@@ -3,6 +3,9 @@ import csv
 import time
 import unicode
 
+// A row of runs.csv, the narrowest file, has this many cells.
+const min_row_cells = 3
+
 pub type File = transfers | runs | inspections
 
 pub fn File.file_name(self) -> Text { "{@name}.csv" }
@@ -21,12 +24,13 @@ pub fn each_row(
   columns: [Str],
   handle: fn(Row) fails Problem,
 ) -> List<Problem> {
-  var reader = csv.reader(text, csv.guess_separator(text))
-  header = read_header(file, edit reader, columns) catch problem { return [problem] }
+  separator = csv.guess_separator(text)
+  var reader = csv.reader(text, separator)
+  header = read_header(file, edit reader, separator, columns) catch problem { return [problem] }
   var problems = List<Problem>()
 
   // After a stray quote there's no telling where the next row starts, so that ends the file.
-  while (next_row(file, edit reader) catch problem { return problems + [problem] }) {
+  while (next_row(file, edit reader, separator) catch problem { return problems + [problem] }) {
     handle(make_row(file, reader, header)) catch problem { problems.push(problem) }
   }
 
@@ -34,19 +38,38 @@ pub fn each_row(
 }
 
 // Moves to the next row that isn't blank, or returns false at the end of the file.
-fn next_row(file: File, edit reader: csv.Reader) -> Bool {
+fn next_row(file: File, edit reader: csv.Reader, separator: csv.Separator) -> Bool {
   loop {
     has_row = reader.next() catch e {
       fail Problem { file, line: e.line, message: "{e.kind.message()}" }
     }
 
     if not has_row { return false }
+    if reader.row.any(cell => hides_a_row(cell, separator)) {
+      message = "a quote joins this row to a later one"
+      fail Problem { file, line: reader.line, message }
+    }
+
     if not reader.row.all(cell => unicode.trim(cell).is_empty()) { return true }
   }
 }
 
-fn read_header(file: File, edit reader: csv.Reader, columns: [Str]) -> List<Text> {
-  has_header = next_row(file, edit reader)
+// Two stray quotes, such as ditto marks, are valid CSV for one cell that holds all that's between
+// them. A note can have several lines too, but it's unlikely to have a date among separate cells.
+fn hides_a_row(cell: Str, separator: csv.Separator) -> Bool {
+  if not cell.has('\n') { return false }
+  cell.split(separator).count() >= min_row_cells and cell.lines().any(line => {
+    line.split(separator).any(piece => time.Date.parse(unicode.trim(piece)) is not none)
+  })
+}
+
+fn read_header(
+  file: File,
+  edit reader: csv.Reader,
+  separator: csv.Separator,
+  columns: [Str],
+) -> List<Text> {
+  has_header = next_row(file, edit reader, separator)
   header: List<Text> = if has_header { reader.row.map(cell => unicode.name_key(cell)) } else { [] }
   if not columns.all(column => header.count(name => name == column) == 1) {
     message = "the first row has to name each of these columns once: {columns.join(", ")}"

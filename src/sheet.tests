@@ -49,6 +49,21 @@ test "a quote that swallows later rows is reported" {
     == ["inspections.csv:2: a quote isn't closed"]
 }
 
+test "ditto marks that join two rows are reported, whichever column has them" {
+  text = each(
+    "date,batch,healthy,notes\n2026-03-01,B1,3,\"\n2026-03-01,B2,3,\"\n",
+    "notes,date,batch,healthy\n\",2026-03-01,B1,3\n\",2026-03-01,B2,3\n",
+    "date;notes;batch;healthy\r\n2026-03-01;\";B1;3\r\n2026-03-01;\";B2;3\r\n",
+  )
+  expect read_all(text) == ["inspections.csv:2: a quote joins this row to a later one"]
+}
+
+test "a note can have several lines, with commas or a date" {
+  note = each("wet,\ngreen, and sour, too", "moved on\n2026-03-02, by Ann")
+  expect read_all("date,batch,healthy,notes\n2026-03-01,B1,3,\"{note}\"\n2026-03-01,B2,3\n")
+    == ["2 2026-03-01 B1 3", "4 2026-03-01 B2 3"]
+}
+
 test "a name can't hold a terminal's control codes" {
   expect read_all("date,batch,healthy\n2026-03-01,B\u{1b}[2J,3\n")[0].contains("should be a name")
 }
