@@ -25,26 +25,21 @@ pub data Rows {
 pub data Broken { problems: List<Problem> }
 
 pub fn parse(texts: Texts) -> Rows {
-  var rows = Rows {}
-  var problems = sheet.each_row(
-    :transfers,
-    texts.transfers,
-    ["date", "from", "to", "kind", "count"],
-    row => { rows.transfers.push(transfer(row)) },
-  )
-  problems += sheet.each_row(:runs, texts.runs, ["date", "run", "batch"], row => {
-    rows.sterilizations.push(sterilization(row))
-  })
+  // Unless the files are refused, each of their rows is there.
+  claim if succeeds {
+    sheet.has_rows(texts.transfers, result.transfers.size)
+      and sheet.has_rows(texts.runs, result.sterilizations.size)
+      and sheet.has_rows(texts.inspections, result.findings.size)
+  }
 
-  problems += sheet.each_row(
-    :inspections,
-    texts.inspections,
-    ["date", "batch", "healthy", "spoiled"],
-    row => { rows.findings.push(finding(row)) },
-  )
-
+  transfers =
+    sheet.read(:transfers, texts.transfers, ["date", "from", "to", "kind", "count"], transfer)
+  runs = sheet.read(:runs, texts.runs, ["date", "run", "batch"], sterilization)
+  inspections =
+    sheet.read(:inspections, texts.inspections, ["date", "batch", "healthy", "spoiled"], finding)
+  problems = transfers.problems + runs.problems + inspections.problems
   if not problems.is_empty() { fail Broken { problems } }
-  rows
+  Rows { transfers: transfers.records, sterilizations: runs.records, findings: inspections.records }
 }
 
 fn transfer(row: Row) -> Transfer {

@@ -6,6 +6,9 @@ import unicode
 // A row of runs.csv, the narrowest file, has this many cells.
 const min_row_cells = 3
 
+// How the csv library says that a row may have any number of cells.
+const no_cell_limit = 1 << 56
+
 pub type File = transfers | runs | inspections
 
 pub fn File.file_name(self) -> Text { "{@name}.csv" }
@@ -16,43 +19,111 @@ pub fn Problem.describe(self) -> Text { "{@file.file_name()}:{@line}: {@message}
 
 pub type Row { file: File, pub readonly line: Int, cells: Map<Text, Text> }
 
-// Passes each row to `handle`, and returns all the problems: those of the file, and those that
-// `handle` failed with. Columns are found by name, and any others are ignored.
-pub fn each_row(
+// What became of a file's rows.
+pub data Sheet<T> { records: List<T> = [], problems: List<Problem> = [] }
+
+// Makes a record of each row with `parse`, and collects all the problems: those of the file, and
+// those that `parse` failed with. Columns are found by name, and any others are ignored.
+pub fn read<T: Owned>(
   file: File,
   text: Str,
   columns: [Str],
-  handle: fn(Row) fails Problem,
-) -> List<Problem> {
-  separator = csv.guess_separator(text)
-  var reader = csv.reader(text, separator)
-  header = read_header(file, edit reader, separator, columns) catch problem { return [problem] }
-  var problems = List<Problem>()
+  parse: fn(Row) -> T fails Problem,
+) -> Sheet<T> {
+  // If no problem is reported, there's a record for each row.
+  claim if result.problems.is_empty() { has_rows(text, result.records.size) }
 
-  // After a stray quote there's no telling where the next row starts, so that ends the file.
-  while (next_row(file, edit reader, separator) catch problem { return problems + [problem] }) {
-    handle(make_row(file, reader, header)) catch problem { problems.push(problem) }
-  }
-
-  problems
+  Lines { lines, stray_quote } = split_lines(file, text)
+  if lines.is_empty() and stray_quote is some(problem) { return Sheet { problems: [problem] } }
+  header = read_header(file, lines, columns) catch problem { return Sheet { problems: [problem] } }
+  var sheet = parse_lines(file, header, lines[1..], parse)
+  if stray_quote is some(problem) { sheet.problems.push(problem) }
+  sheet
 }
 
-// Moves to the next row that isn't blank, or returns false at the end of the file.
-fn next_row(file: File, edit reader: csv.Reader, separator: csv.Separator) -> Bool {
-  loop {
-    has_row = reader.next() catch e {
-      fail Problem { file, line: e.line, message: "{e.kind.message()}" }
+// Whether the text is valid CSV with a header and this many more rows, not counting blank ones.
+pub spec fn has_rows(text: Str, count: Int) -> Bool {
+  is_csv(text)
+    and if csv.rows(text, csv.guess_separator(text)) returns table {
+      table.count(cells => not is_blank(cells)) == count + 1
+    }
+}
+
+spec fn is_csv(text: Str) -> Bool {
+  csv.is_table(csv.without_bom(text, true), csv.guess_separator(text), no_cell_limit)
+}
+
+fn parse_lines<T: Owned>(
+  file: File,
+  header: [Text],
+  lines: [Line],
+  parse: fn(Row) -> T fails Problem,
+) -> Sheet<T> {
+  // Each row is either used or reported.
+  claim result.records.size + result.problems.size == lines.size
+
+  var sheet = Sheet<T> {}
+  for line in lines {
+    record = parse(make_row(file, line, header)) catch problem {
+      sheet.problems.push(problem)
+      continue
     }
 
-    if not has_row { return false }
+    sheet.records.push(record)
+  }
+
+  sheet
+}
+
+// A row of the file, and the number of the line that it starts on.
+data Line { number: Int, cells: List<Text> }
+
+// After a stray quote there's no telling where the next row starts, so that ends the file.
+data Lines { lines: List<Line>, stray_quote: Problem? = none }
+
+fn split_lines(file: File, text: Str) -> Lines {
+  // Only blank rows are left out without a word.
+  claim if result.stray_quote is none { is_csv(text) }
+  claim if result.stray_quote is none {
+    if csv.rows(text, csv.guess_separator(text)) returns table {
+      result.lines.map(line => line.cells) == table.filter(cells => not is_blank(cells))
+    }
+  }
+
+  separator = csv.guess_separator(text)
+  var reader = csv.reader(text, separator), lines = List<Line>()
+  spec whole = csv.table_of(csv.without_bom(text, true), separator)
+  spec var seen: List<List<Text>> = []
+  loop {
+    invariant reader.separator_byte() == separator and not reader.is_exact()
+    invariant reader.max_cells == no_cell_limit
+    invariant is_csv(text) == csv.is_table(reader.remaining(), separator, no_cell_limit)
+    invariant seen.size <= whole.size and csv.has_same_cells(seen, whole[..seen.size])
+    invariant csv.table_of(reader.remaining(), separator) == whole[seen.size..]
+    invariant lines.map(line => line.cells) == seen.filter(cells => not is_blank(cells))
+
+    has_row = reader.next() catch e {
+      message = "{e.kind.message()}"
+      return Lines { lines, stray_quote: Problem { file, line: e.line, message } }
+    }
+
+    if not has_row {
+      prove csv.has_same_cells(seen, whole)
+      prove if csv.rows(text, separator) returns table { table == seen }
+      return Lines { lines }
+    }
+
+    spec seen = seen + [reader.row]
     if reader.row.any(cell => hides_a_row(cell, separator)) {
       message = "a quote joins this row to a later one"
-      fail Problem { file, line: reader.line, message }
+      return Lines { lines, stray_quote: Problem { file, line: reader.line, message } }
     }
 
-    if not reader.row.all(cell => unicode.trim(cell).is_empty()) { return true }
+    if not is_blank(reader.row) { lines.push(Line { number: reader.line, cells: reader.row }) }
   }
 }
+
+fn is_blank(cells: [Text]) -> Bool { cells.all(cell => unicode.trim(cell).is_empty()) }
 
 // Two stray quotes, such as ditto marks, are valid CSV for one cell that holds all that's between
 // them. A note can have several lines too, but it's unlikely to have a date among separate cells.
@@ -63,25 +134,20 @@ fn hides_a_row(cell: Str, separator: csv.Separator) -> Bool {
   })
 }
 
-fn read_header(
-  file: File,
-  edit reader: csv.Reader,
-  separator: csv.Separator,
-  columns: [Str],
-) -> List<Text> {
-  has_header = next_row(file, edit reader, separator)
-  header: List<Text> = if has_header { reader.row.map(cell => unicode.name_key(cell)) } else { [] }
+fn read_header(file: File, lines: [Line], columns: [Str]) -> List<Text> {
+  message = "the first row has to name each of these columns once: {columns.join(", ")}"
+  first = lines.first() else fail Problem { file, line: 1, message }
+  header = first.cells.map(cell => unicode.name_key(cell))
   if not columns.all(column => header.count(name => name == column) == 1) {
-    message = "the first row has to name each of these columns once: {columns.join(", ")}"
-    fail Problem { file, line: reader.line, message }
+    fail Problem { file, line: first.number, message }
   }
 
   header
 }
 
-fn make_row(file: File, reader: csv.Reader, header: [Text]) -> Row {
-  var row = Row { file, line: reader.line, cells: Map() }
-  for at, cell in reader.row {
+fn make_row(file: File, line: Line, header: [Text]) -> Row {
+  var row = Row { file, line: line.number, cells: Map() }
+  for at, cell in line.cells {
     value = unicode.trim(cell)
     if at < header.size {
       row.cells[header[at]] = value

@@ -1,11 +1,10 @@
 // Returns a line for each good row, and then one for each problem.
 fn read_all(text: Str) -> List<Text> {
-  var lines = List<Text>()
-  problems = each_row(:inspections, text, ["date", "batch", "healthy"], row => {
-    lines.push("{row.line} {row.date()} {row.name("batch")} {row.count("healthy")}")
+  sheet = read(:inspections, text, ["date", "batch", "healthy"], row => {
+    "{row.line} {row.date()} {row.name("batch")} {row.count("healthy")}"
   })
 
-  lines + problems.map(problem => problem.describe())
+  sheet.records + sheet.problems.map(problem => problem.describe())
 }
 
 test "columns are found by name, in any order and case, and others are ignored" {
@@ -66,4 +65,42 @@ test "a note can have several lines, with commas or a date" {
 
 test "a name can't hold a terminal's control codes" {
   expect read_all("date,batch,healthy\n2026-03-01,B\u{1b}[2J,3\n")[0].contains("should be a name")
+}
+
+type Cell = good | bad | empty | spaces
+
+fn Cell.written(self, good: Str) -> Text {
+  match self {
+    :good => good
+    :bad => "\u{7}"
+    :empty => ""
+    :spaces => "  "
+  }
+}
+
+test "each row is read, reported by its line, or blank" (drawn: List<[Cell; 3]>) {
+  separator = each(",", ";", "\t", "|")
+  var text = ["healthy", "date", "batch"].join(separator)
+  var used = List<Text>(), reported = List<Int>()
+  for at, cells in drawn {
+    line = at + 2
+    written = [cells[0].written("{at}"), cells[1].written("2026-03-01"), cells[2].written("B{at}")]
+    text += "\n{written.join(separator)}"
+    if cells.all(cell => cell is :good) {
+      used.push("{line} 2026-03-01 B{at} {at}")
+    } else if cells.any(cell => cell is :good | :bad) {
+      reported.push(line)
+    }
+  }
+
+  lines = read_all(text)
+  expect lines.size == used.size + reported.size and lines[..used.size] == used
+  for at, line in reported {
+    expect lines[used.size + at].starts_with("inspections.csv:{line}: ")
+  }
+}
+
+test "a stray quote is reported after the problems above it, or in place of the header's" {
+  expect read_all("date,batch,healthy\n2026-03-01,,3\n2026-03-01,B\"2,3\n").size == 2
+  expect read_all("date,\"batch,healthy\n") == ["inspections.csv:1: a quote isn't closed"]
 }
