@@ -1,4 +1,6 @@
+import time
 import ./bags { Tally }
+import ./farm { Kind }
 import ./samples { texts }
 
 const lineage: List<Str> = [
@@ -82,4 +84,96 @@ test "inspections that can't be right are refused" {
     == ["inspections.csv:3: B has other counts for the same day on line 2"]
   expect problems(texts(lineage, [], ["2026-04-01,B,5,2", "2026-04-08,B,5,1"]))
     == ["inspections.csv:3: B already had 2 spoiled on line 2, and that's a running total"]
+}
+
+// With so few names and days, the rows often agree or clash. X is never a batch.
+const names: List<Text> = ["C", "G", "B", "b", "A", "X"]
+
+fn march(day: Int) -> time.Date { time.Date.of(2026, 3, day) else panic("the day is in March") }
+
+// Returns the rows that could be added to a farm, each by itself.
+fn extra_rows() -> List<Rows> {
+  var extras = List<Rows>()
+  for name in names {
+    for parent in names {
+      for (kind, count) in [(Kind.culture, u32(0)), (:grain, 0), (:bags, 4), (:bags, 5)] {
+        if name == "X" { continue }
+        transfer = Transfer { line: 9, date: march(2), parent, batch: name, kind, count }
+        extras.push(Rows { transfers: [transfer] })
+      }
+    }
+
+    for date in [march(1), march(2)] {
+      for run in ["R", "r"] {
+        extras.push(Rows { sterilizations: [Sterilization { line: 9, date, run, batch: name }] })
+      }
+
+      for (healthy, spoiled) in [(u32(2), u32(1)), (3, 1), (2, 2), (3, 2)] {
+        inspection = Inspection { line: 9, date, healthy, spoiled }
+        extras.push(Rows { findings: [Finding { batch: name, inspection }] })
+      }
+    }
+  }
+
+  extras
+}
+
+fn is_same(a: Str, b: Str) -> Bool { a.equals_no_case_ascii(b) }
+
+fn descends(all: Rows, batch: Str, ancestor: Str, steps: Int) -> Bool {
+  steps > 0 and all.transfers.any(row => {
+    parent = row.parent else return false
+    is_same(row.batch, batch)
+      and (is_same(parent, ancestor) or descends(all, parent, ancestor, steps - 1))
+  })
+}
+
+fn has_batch(all: Rows, name: Str) -> Bool { all.transfers.any(row => is_same(row.batch, name)) }
+
+// The rules of README.md and NOTES.md, applied to each row and each pair of rows.
+fn is_sound(all: Rows) -> Bool {
+  are_transfers_sound = all.transfers.all(a => {
+    has_batch(all, a.parent else a.batch)
+      and not descends(all, a.batch, a.batch, 4)
+      and all.transfers.all(
+        b => not is_same(a.batch, b.batch) or (a.kind, a.count) == (b.kind, b.count)
+      )
+  })
+
+  are_runs_sound = all.sterilizations.all(a => {
+    has_batch(all, a.batch)
+      and all.sterilizations.all(b => not is_same(a.run, b.run) or a.date == b.date)
+  })
+
+  are_findings_sound = all.findings.all(finding => {
+    a = finding.inspection
+    others = all.findings
+      .filter(other => is_same(other.batch, finding.batch))
+      .map(other => other.inspection)
+    all.transfers.any(
+      row => is_same(row.batch, finding.batch) and a.healthy + a.spoiled <= row.count
+    )
+      and others.all(b => a.date != b.date or a.healthy == b.healthy)
+      and others.all(b => a.date > b.date or a.spoiled <= b.spoiled)
+  })
+
+  are_transfers_sound and are_runs_sound and are_findings_sound
+}
+
+test "whichever two rows are added to a farm, it's accepted exactly if it's still sound" {
+  sound = rows.parse(
+    texts(["2026-03-01,,C,culture,", "2026-03-01,C,G,grain,", "2026-03-01,G,B,bags,4"], [], [])
+  )
+  extras = extra_rows()
+  for a in extras {
+    for b in extras {
+      all = Rows {
+        transfers: a.transfers + sound.transfers + b.transfers,
+        sterilizations: a.sterilizations + b.sterilizations,
+        findings: a.findings + b.findings,
+      }
+
+      if is_sound(all) { expect link(all) succeeds } else { expect link(all) fails Broken { .. } }
+    }
+  }
 }
