@@ -1,127 +1,164 @@
 // Joins the rows of the three files into a farm. If any row is broken there's no farm, because
 // carrying on without it could leave bags off an exposure list.
 import graph
-import unicode
-import ./bags { Inspection }
+import unicode { name_key }
+import ./bags { Inspection, Tally }
 import ./farm { Batch, Farm, Run }
 import ./rows { Broken, Finding, Rows, Sterilization, Transfer }
 import ./sheet { File, Problem }
 
 pub fn link(parsed: Rows) -> Farm {
-  var builder = Builder {}
-  builder.add_batches(parsed.transfers)
-  builder.link_batches(parsed.transfers)
-  builder.check_for_loops()
-  builder.add_runs(parsed.sterilizations)
-  builder.add_inspections(parsed.findings)
-  if not builder.problems.is_empty() {
-    fail Broken {
-      problems: builder.problems.sorted_by(problem => (Int(problem.file), problem.line)),
-    }
+  var problems = List<Problem>()
+  register = Register.of(parsed.transfers, edit problems)
+  seeded = register.links(parsed.transfers, edit problems)
+  register.check_for_loops(seeded, edit problems)
+  runs = register.runs(parsed.sterilizations, edit problems)
+  tallies = register.tallies(parsed.findings, edit problems)
+  if not problems.is_empty() {
+    fail Broken { problems: problems.sorted_by(problem => (Int(problem.file), problem.line)) }
   }
 
-  Farm { batches: builder.batches, runs: builder.runs }
+  var batches = List<Batch>()
+  for at, Transfer { batch, kind, date, .. } in register.first_transfers {
+    batches.push(Batch { name: batch, kind, date, seeded: seeded[at], tally: tallies[at] })
+  }
+
+  Farm { batches, runs }
 }
 
-type Builder {
-  batches: List<Batch> = [],
-  runs: List<Run> = [],
+// Gives each batch its position in the farm.
+type Register {
   // The earliest transfer into each batch.
-  first_transfers: List<Transfer> = [],
-  positions: Map<Text, Size> = Map(),
-  problems: List<Problem> = [],
-}
-
-fn Builder.refuse(edit self, file: File, line: Int, message: Str) {
-  @problems.push(Problem { file, line, message })
-}
-
-// Returns the position of the batch with this name, or reports that there's none.
-fn Builder.find(edit self, name: Str, file: File, line: Int) -> Size? {
-  if @positions.get(unicode.name_key(name)) is some(at) { return at }
-  @refuse(file, line, "no row of transfers.csv has {name} under \"to\"")
-  none
+  first_transfers: List<Transfer>,
+  positions: Map<Text, Size>,
 }
 
 // Batches and runs are put in order of date and name, so the order of the rows changes nothing.
-fn Builder.add_batches(edit self, transfers: [Transfer]) {
+fn Register.of(transfers: [Transfer], edit problems: List<Problem>) -> Register {
+  var first_transfers = List<Transfer>(), positions = Map<Text, Size>()
   for transfer in transfers.sorted_by(row => (row.date, row.batch[..])) {
-    at = @positions.get_or_insert(unicode.name_key(transfer.batch), @batches.size)
-    if at == @batches.size {
-      @batches.push(Batch { name: transfer.batch, kind: transfer.kind, date: transfer.date })
-      @first_transfers.push(transfer)
-    }
-
-    first = @first_transfers[at]
+    at = positions.get_or_insert(name_key(transfer.batch), first_transfers.size)
+    if at == first_transfers.size { first_transfers.push(transfer) }
+    first = first_transfers[at]
     if transfer.kind != first.kind or transfer.count != first.count {
       message = "{transfer.batch} has a different kind or count on line {first.line}"
-      @refuse(:transfers, transfer.line, message)
+      problems.push(Problem { file: :transfers, line: transfer.line, message })
     }
   }
+
+  Register { first_transfers, positions }
 }
 
-fn Builder.link_batches(edit self, transfers: [Transfer]) {
+fn Register.position(self, name: Str) -> Size? { @positions.get(name_key(name)) }
+
+fn unknown_batch(name: Str, file: File, line: Int) -> Problem {
+  Problem { file, line, message: "no row of transfers.csv has {name} under \"to\"" }
+}
+
+// Returns what each batch seeded.
+fn Register.links(self, transfers: [Transfer], edit problems: List<Problem>) -> List<List<Size>> {
+  var seeded = List.filled(@first_transfers.size, List<Size>())
   for transfer in transfers {
     name = transfer.parent else continue
-    parent = @find(name, :transfers, transfer.line) else continue
-    child = @positions.get(unicode.name_key(transfer.batch)) else panic("every batch was added")
-    @batches[parent].seeded.push(child)
+    child = @position(transfer.batch) else panic("every batch was registered")
+    if @position(name) is some(parent) {
+      seeded[parent].push(child)
+    } else {
+      problems.push(unknown_batch(name, :transfers, transfer.line))
+    }
   }
 
-  for edit batch in @batches {
-    batch.seeded.sort()
-    batch.seeded.dedup()
-  }
+  seeded.map(children => in_order(children))
 }
 
-fn Builder.check_for_loops(edit self) {
-  lineage = graph.Graph.of(@batches, (edges, batch) => {
-    for child in batch.seeded { edges.add(child) }
+// Sorts the positions, and drops any repeats.
+fn in_order(positions: [Size]) -> List<Size> {
+  var sorted = positions.sorted()
+  sorted.dedup()
+  sorted
+}
+
+fn Register.check_for_loops(self, seeded: [List<Size>], edit problems: List<Problem>) {
+  lineage = graph.Graph.of(seeded, (edges, children) => {
+    for child in children { edges.add(child) }
   })
 
   for at, cycle in lineage.cycles() {
     if cycle is none { continue }
-    @refuse(:transfers, @first_transfers[at].line, "{@batches[at].name} descends from itself")
+    Transfer { line, batch, .. } = @first_transfers[at]
+    problems.push(Problem { file: :transfers, line, message: "{batch} descends from itself" })
   }
 }
 
-fn Builder.add_runs(edit self, sterilizations: [Sterilization]) {
-  in_order = sterilizations.sorted_by(row => (row.date, row.run[..]))
-  for _, group in in_order.group_by(row => unicode.name_key(row.run)) {
-    first = group[0]
-    var load = List<Size>()
-    for row in group {
-      if row.date != first.date {
-        @refuse(:runs, row.line, "run {row.run} has a different date on line {first.line}")
-      }
+fn Register.runs(self, sterilizations: [Sterilization], edit problems: List<Problem>) -> List<Run> {
+  var runs = List<Run>()
+  by_date = sterilizations.sorted_by(row => (row.date, row.run[..]))
+  for _, group in by_date.group_by(row => name_key(row.run)) {
+    runs.push(@run(group, edit problems))
+  }
 
-      if @find(row.batch, :runs, row.line) is some(batch) { load.push(batch) }
+  runs
+}
+
+// Makes a run from all of its rows.
+fn Register.run(self, group: [Sterilization], edit problems: List<Problem>) -> Run {
+  first = group[0]
+  var load = List<Size>()
+  for row in group {
+    if row.date != first.date {
+      message = "run {row.run} has a different date on line {first.line}"
+      problems.push(Problem { file: :runs, line: row.line, message })
     }
 
-    @runs.push(Run { name: first.run, date: first.date, load: Set.of(load).keys().sorted() })
-  }
-}
-
-fn Builder.add_inspections(edit self, findings: [Finding]) {
-  var inspections = List.filled(@batches.size, List<Inspection>())
-  for finding in findings {
-    line = finding.inspection.line
-    at = @find(finding.batch, :inspections, line) else continue
-    if @batches[at].kind is :bags {
-      inspections[at].push(finding.inspection)
+    if @position(row.batch) is some(batch) {
+      load.push(batch)
     } else {
-      @refuse(:inspections, line, "{finding.batch} is {@batches[at].kind.name}, not bags")
+      problems.push(unknown_batch(row.batch, :runs, row.line))
     }
   }
 
-  for at in 0..@batches.size {
-    tally = bags.tally(@first_transfers[at].count, inspections[at]) catch conflict {
-      @problems.push(explain(conflict, @first_transfers[at]))
+  Run { name: first.run, date: first.date, load: in_order(load) }
+}
+
+// Returns the state of each batch's bags.
+fn Register.tallies(self, findings: [Finding], edit problems: List<Problem>) -> List<Tally> {
+  var tallies = List<Tally>()
+  for at, inspections in @inspections(findings, edit problems) {
+    made = @first_transfers[at]
+    tally = bags.tally(made.count, inspections) catch conflict {
+      problems.push(explain(conflict, made))
+      Tally {}
+    }
+
+    tallies.push(tally)
+  }
+
+  tallies
+}
+
+// Returns each batch's inspections.
+fn Register.inspections(
+  self,
+  findings: [Finding],
+  edit problems: List<Problem>,
+) -> List<List<Inspection>> {
+  var inspections = List.filled(@first_transfers.size, List<Inspection>())
+  for Finding { batch, inspection } in findings {
+    at = @position(batch) else {
+      problems.push(unknown_batch(batch, :inspections, inspection.line))
       continue
     }
 
-    @batches[at].tally = tally
+    kind = @first_transfers[at].kind
+    if kind is :bags {
+      inspections[at].push(inspection)
+    } else {
+      message = "{batch} is {kind.name}, not bags"
+      problems.push(Problem { file: :inspections, line: inspection.line, message })
+    }
   }
+
+  inspections
 }
 
 fn explain(conflict: bags.Conflict, made: Transfer) -> Problem {
