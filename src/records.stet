@@ -8,6 +8,25 @@ import ./rows { Broken, Finding, Rows, Sterilization, Transfer }
 import ./sheet { File, Problem }
 
 pub fn link(parsed: Rows) -> Farm {
+  // Each name is one batch, so a row can't be linked to a namesake.
+  claim if succeeds { result.batches.all_distinct(batch => name_key(batch.name)) }
+
+  // Every transfer's batches are in the farm, and the transfers are exactly its links.
+  claim if succeeds {
+    every row in parsed.transfers {
+      has_batch(result, row.batch) and if row.parent is some(name) { has_batch(result, name) }
+    }
+  }
+
+  claim if succeeds {
+    every parent in result.batches {
+      every at, child in result.batches {
+        parent.seeded.has(at)
+          == any row in parsed.transfers { is_between(row, parent.name, child.name) }
+      }
+    }
+  }
+
   var problems = List<Problem>()
   register = Register.of(parsed.transfers, edit problems)
   seeded = register.links(parsed.transfers, edit problems)
@@ -20,10 +39,25 @@ pub fn link(parsed: Rows) -> Farm {
 
   var batches = List<Batch>()
   for at, Transfer { batch, kind, date, .. } in register.first_transfers {
+    invariant batches.size == at
+    invariant every i, made in batches {
+      made.name == register.first_transfers[i].batch and made.seeded == seeded[i]
+    }
+
     batches.push(Batch { name: batch, kind, date, seeded: seeded[at], tally: tallies[at] })
   }
 
   Farm { batches, runs }
+}
+
+spec fn is_same_name(a: Str, b: Str) -> Bool { name_key(a) == name_key(b) }
+
+spec fn has_batch(linked: Farm, name: Str) -> Bool {
+  any batch in linked.batches { is_same_name(batch.name, name) }
+}
+
+spec fn is_between(row: Transfer, parent: Str, child: Str) -> Bool {
+  row.parent is some(name) and is_same_name(name, parent) and is_same_name(row.batch, child)
 }
 
 // Gives each batch its position in the farm.
@@ -32,11 +66,23 @@ type Register {
   first_transfers: List<Transfer>,
   positions: Map<Text, Size>,
 }
+  claim is_index_of(@positions, @first_transfers)
+
+spec fn is_index_of(positions: Map<Text, Size>, transfers: [Transfer]) -> Bool {
+  (every key, at in positions { at < transfers.size and name_key(transfers[at].batch) == key })
+    and every at, transfer in transfers { positions.get(name_key(transfer.batch)) == at }
+}
 
 // Batches and runs are put in order of date and name, so the order of the rows changes nothing.
 fn Register.of(transfers: [Transfer], edit problems: List<Problem>) -> Register {
+  claim every row in transfers { result.positions.has(name_key(row.batch)) }
+
   var first_transfers = List<Transfer>(), positions = Map<Text, Size>()
-  for transfer in transfers.sorted_by(row => (row.date, row.batch[..])) {
+  by_date = transfers.sorted_by(row => (row.date, row.batch[..]))
+  for next, transfer in by_date {
+    invariant is_index_of(positions, first_transfers)
+    invariant every row in by_date[..next] { positions.has(name_key(row.batch)) }
+
     at = positions.get_or_insert(name_key(transfer.batch), first_transfers.size)
     if at == first_transfers.size { first_transfers.push(transfer) }
     first = first_transfers[at]
@@ -57,8 +103,17 @@ fn unknown_batch(name: Str, file: File, line: Int) -> Problem {
 
 // Returns what each batch seeded.
 fn Register.links(self, transfers: [Transfer], edit problems: List<Problem>) -> List<List<Size>> {
+  claim if problems.is_empty() { (old problems).is_empty() and @has_parents_of(transfers) }
+  claim @are_links_of(result, transfers)
+
   var seeded = List.filled(@first_transfers.size, List<Size>())
-  for transfer in transfers {
+  for next, transfer in transfers {
+    invariant if problems.is_empty() {
+      (old problems).is_empty() and @has_parents_of(transfers[..next])
+    }
+
+    invariant @are_links_of(seeded, transfers[..next])
+
     name = transfer.parent else continue
     child = @position(transfer.batch) else panic("every batch was registered")
     if @position(name) is some(parent) {
@@ -71,8 +126,25 @@ fn Register.links(self, transfers: [Transfer], edit problems: List<Problem>) -> 
   seeded.map(children => in_order(children))
 }
 
+spec fn Register.has_parents_of(self, transfers: [Transfer]) -> Bool {
+  every row in transfers {
+    if row.parent is some(name) { @positions.has(name_key(name)) }
+  }
+}
+
+spec fn Register.are_links_of(self, seeded: [List<Size>], transfers: [Transfer]) -> Bool {
+  seeded.size == @first_transfers.size and every parent, children in seeded {
+    every at, child in @first_transfers {
+      children.has(at)
+        == any row in transfers { is_between(row, @first_transfers[parent].batch, child.batch) }
+    }
+  }
+}
+
 // Sorts the positions, and drops any repeats.
 fn in_order(positions: [Size]) -> List<Size> {
+  claim every at: Size { result.has(at) == positions.has(at) }
+
   var sorted = positions.sorted()
   sorted.dedup()
   sorted
