@@ -27,6 +27,24 @@ pub fn link(parsed: Rows) -> Farm {
     }
   }
 
+  // The same goes for the runs, and what went through each.
+  claim if succeeds { result.runs.all_distinct(run => name_key(run.name)) }
+  claim if succeeds {
+    every row in parsed.sterilizations {
+      has_batch(result, row.batch) and any run in result.runs { is_same_name(run.name, row.run) }
+    }
+  }
+
+  claim if succeeds {
+    every run in result.runs {
+      every at, batch in result.batches {
+        run.load.has(at) == any row in parsed.sterilizations {
+          is_same_name(row.run, run.name) and is_same_name(row.batch, batch.name)
+        }
+      }
+    }
+  }
+
   var problems = List<Problem>()
   register = Register.of(parsed.transfers, edit problems)
   seeded = register.links(parsed.transfers, edit problems)
@@ -151,6 +169,8 @@ fn in_order(positions: [Size]) -> List<Size> {
 }
 
 fn Register.check_for_loops(self, seeded: [List<Size>], edit problems: List<Problem>) {
+  claim if problems.is_empty() { (old problems).is_empty() }
+
   lineage = graph.Graph.of(seeded, (edges, children) => {
     for child in children { edges.add(child) }
   })
@@ -163,20 +183,71 @@ fn Register.check_for_loops(self, seeded: [List<Size>], edit problems: List<Prob
 }
 
 fn Register.runs(self, sterilizations: [Sterilization], edit problems: List<Problem>) -> List<Run> {
+  claim if problems.is_empty() { (old problems).is_empty() and @has_loads_of(sterilizations) }
+  claim result.all_distinct(run => name_key(run.name))
+  claim every row in sterilizations {
+    any run in result { is_same_name(run.name, row.run) }
+  }
+
+  claim every run in result { @is_load_of(run, sterilizations) }
+
   var runs = List<Run>()
   by_date = sterilizations.sorted_by(row => (row.date, row.run[..]))
-  for _, group in by_date.group_by(row => name_key(row.run)) {
+  groups = by_date.group_by(row => name_key(row.run)).entry_list()
+  for next, MapEntry { key, value: group } in groups {
+    invariant runs.size == next
+    invariant every i, run in runs {
+      name_key(run.name) == groups[i].key and @is_load_of(run, sterilizations)
+    }
+
+    invariant if problems.is_empty() {
+      (old problems).is_empty() and every done in groups[..next] { @has_loads_of(done.value) }
+    }
+
+    prove every row in group { name_key(row.run) == key and sterilizations.has(row) }
+    prove every row in sterilizations {
+      if name_key(row.run) == key { group.has(row) }
+    }
+
     runs.push(@run(group, edit problems))
+  }
+
+  prove every row in sterilizations {
+    any group in groups { group.key == name_key(row.run) and group.value.has(row) }
   }
 
   runs
 }
 
+spec fn Register.has_loads_of(self, sterilizations: [Sterilization]) -> Bool {
+  every row in sterilizations { @positions.has(name_key(row.batch)) }
+}
+
+spec fn Register.is_load_of(self, run: Run, sterilizations: [Sterilization]) -> Bool {
+  every at, made in @first_transfers {
+    run.load.has(at) == any row in sterilizations {
+      is_same_name(row.run, run.name) and is_same_name(row.batch, made.batch)
+    }
+  }
+}
+
 // Makes a run from all of its rows.
 fn Register.run(self, group: [Sterilization], edit problems: List<Problem>) -> Run {
+  require not group.is_empty()
+  claim if problems.is_empty() { (old problems).is_empty() and @has_loads_of(group) }
+  claim result.name == group[0].run
+  claim every at, made in @first_transfers {
+    result.load.has(at) == any row in group { is_same_name(row.batch, made.batch) }
+  }
+
   first = group[0]
   var load = List<Size>()
-  for row in group {
+  for next, row in group {
+    invariant if problems.is_empty() { (old problems).is_empty() and @has_loads_of(group[..next]) }
+    invariant every at, made in @first_transfers {
+      load.has(at) == any done in group[..next] { is_same_name(done.batch, made.batch) }
+    }
+
     if row.date != first.date {
       message = "run {row.run} has a different date on line {first.line}"
       problems.push(Problem { file: :runs, line: row.line, message })
