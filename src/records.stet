@@ -45,6 +45,28 @@ pub fn link(parsed: Rows) -> Farm {
     }
   }
 
+  // A batch is of the kind and the size that each of its transfers gives.
+  claim if succeeds {
+    every row in parsed.transfers {
+      every batch in result.batches {
+        if is_same_name(batch.name, row.batch) {
+          batch.kind == row.kind and has_size(batch.tally, row.count)
+        }
+      }
+    }
+  }
+
+  // Every inspection is of a batch of bags in the farm, and counts toward that batch alone.
+  claim if succeeds {
+    every row in parsed.findings {
+      any batch in result.batches { is_same_name(batch.name, row.batch) and batch.kind is :bags }
+    }
+  }
+
+  claim if succeeds {
+    every batch in result.batches { is_tally_of(batch.tally, batch.name, parsed.findings) }
+  }
+
   var problems = List<Problem>()
   register = Register.of(parsed.transfers, edit problems)
   seeded = register.links(parsed.transfers, edit problems)
@@ -59,7 +81,10 @@ pub fn link(parsed: Rows) -> Farm {
   for at, Transfer { batch, kind, date, .. } in register.first_transfers {
     invariant batches.size == at
     invariant every i, made in batches {
-      made.name == register.first_transfers[i].batch and made.seeded == seeded[i]
+      made.name == register.first_transfers[i].batch
+        and made.seeded == seeded[i]
+        and made.kind == register.first_transfers[i].kind
+        and made.tally == tallies[i]
     }
 
     batches.push(Batch { name: batch, kind, date, seeded: seeded[at], tally: tallies[at] })
@@ -78,6 +103,29 @@ spec fn is_between(row: Transfer, parent: Str, child: Str) -> Bool {
   row.parent is some(name) and is_same_name(name, parent) and is_same_name(row.batch, child)
 }
 
+spec fn has_size(tally: Tally, count: Int) -> Bool {
+  tally.spoiled + tally.healthy + tally.unknown == count
+}
+
+// Whether the tally has the counts of a batch's latest inspection, and every bag that any of them
+// found spoiled. With no inspection, it has no spoiled or healthy bags.
+spec fn is_tally_of(tally: Tally, batch: Str, findings: [Finding]) -> Bool {
+  if every row in findings { not is_same_name(row.batch, batch) } {
+    return tally.spoiled == 0 and tally.healthy == 0
+  }
+
+  any latest in findings {
+    is_same_name(latest.batch, batch)
+      and tally.spoiled == latest.inspection.spoiled
+      and tally.healthy == latest.inspection.healthy
+      and every row in findings {
+        if is_same_name(row.batch, batch) {
+          row.inspection.date <= latest.inspection.date and row.inspection.spoiled <= tally.spoiled
+        }
+      }
+  }
+}
+
 // Gives each batch its position in the farm.
 type Register {
   // The earliest transfer into each batch.
@@ -94,12 +142,14 @@ spec fn is_index_of(positions: Map<Text, Size>, transfers: [Transfer]) -> Bool {
 // Batches and runs are put in order of date and name, so the order of the rows changes nothing.
 fn Register.of(transfers: [Transfer], edit problems: List<Problem>) -> Register {
   claim every row in transfers { result.positions.has(name_key(row.batch)) }
+  claim if problems.is_empty() { agree_with(transfers, result.first_transfers) }
 
   var first_transfers = List<Transfer>(), positions = Map<Text, Size>()
   by_date = transfers.sorted_by(row => (row.date, row.batch[..]))
   for next, transfer in by_date {
     invariant is_index_of(positions, first_transfers)
     invariant every row in by_date[..next] { positions.has(name_key(row.batch)) }
+    invariant if problems.is_empty() { agree_with(by_date[..next], first_transfers) }
 
     at = positions.get_or_insert(name_key(transfer.batch), first_transfers.size)
     if at == first_transfers.size { first_transfers.push(transfer) }
@@ -111,6 +161,16 @@ fn Register.of(transfers: [Transfer], edit problems: List<Problem>) -> Register 
   }
 
   Register { first_transfers, positions }
+}
+
+spec fn agree_with(transfers: [Transfer], firsts: [Transfer]) -> Bool {
+  every row in transfers {
+    every first in firsts {
+      if is_same_name(row.batch, first.batch) {
+        row.kind == first.kind and row.count == first.count
+      }
+    }
+  }
 }
 
 fn Register.position(self, name: Str) -> Size? { @positions.get(name_key(name)) }
@@ -265,18 +325,60 @@ fn Register.run(self, group: [Sterilization], edit problems: List<Problem>) -> R
 
 // Returns the state of each batch's bags.
 fn Register.tallies(self, findings: [Finding], edit problems: List<Problem>) -> List<Tally> {
+  claim result.size == @first_transfers.size
+  claim if problems.is_empty() {
+    (old problems).is_empty() and @has_bags_of(findings) and @are_tallies_of(result, findings)
+  }
+
   var tallies = List<Tally>()
-  for at, inspections in @inspections(findings, edit problems) {
+  by_batch = @inspections(findings, edit problems)
+  for at, inspections in by_batch {
+    invariant tallies.size == at
+    invariant if problems.is_empty() {
+      (old problems).is_empty() and @has_bags_of(findings) and @are_tallies_of(tallies, findings)
+    }
+
     made = @first_transfers[at]
     tally = bags.tally(made.count, inspections) catch conflict {
       problems.push(explain(conflict, made))
       Tally {}
     }
 
+    prove if problems.is_empty() { is_tally_of(tally, made.batch, findings) }
     tallies.push(tally)
   }
 
   tallies
+}
+
+spec fn Register.has_bags_of(self, findings: [Finding]) -> Bool {
+  every row in findings {
+    any made in @first_transfers { is_same_name(made.batch, row.batch) and made.kind is :bags }
+  }
+}
+
+spec fn Register.are_tallies_of(self, tallies: [Tally], findings: [Finding]) -> Bool {
+  tallies.size <= @first_transfers.size and every at, tally in tallies {
+    has_size(tally, @first_transfers[at].count)
+      and is_tally_of(tally, @first_transfers[at].batch, findings)
+  }
+}
+
+spec fn Register.are_inspections_of(
+  self,
+  by_batch: [List<Inspection>],
+  findings: [Finding],
+) -> Bool {
+  by_batch.size == @first_transfers.size and every at, made in @first_transfers {
+    (every row in findings {
+      if is_same_name(row.batch, made.batch) { by_batch[at].has(row.inspection) }
+    })
+      and every seen in by_batch[at] {
+        any row in findings {
+          is_same_name(row.batch, made.batch) and row.inspection == seen
+        }
+      }
+  }
 }
 
 // Returns each batch's inspections.
@@ -285,8 +387,19 @@ fn Register.inspections(
   findings: [Finding],
   edit problems: List<Problem>,
 ) -> List<List<Inspection>> {
+  claim result.size == @first_transfers.size
+  claim if problems.is_empty() {
+    (old problems).is_empty() and @has_bags_of(findings) and @are_inspections_of(result, findings)
+  }
+
   var inspections = List.filled(@first_transfers.size, List<Inspection>())
-  for Finding { batch, inspection } in findings {
+  for next, Finding { batch, inspection } in findings {
+    invariant if problems.is_empty() {
+      (old problems).is_empty()
+        and @has_bags_of(findings[..next])
+        and @are_inspections_of(inspections, findings[..next])
+    }
+
     at = @position(batch) else {
       problems.push(unknown_batch(batch, :inspections, inspection.line))
       continue
