@@ -4,27 +4,29 @@ import ./farm { Farm, Source }
 import ./scoring { LossRate }
 import ./search
 
-// The explanation numbers its sources by their positions in `sources`, and its batches as the farm
-// does.
-pub data Diagnosis { sources: List<Source>, best: Explanation }
+// Sources that exposed the same inspected batches are look-alikes. The explanation takes each group
+// of them as one source, so nothing that it does can part them. It numbers them by their positions
+// in `look_alikes`, and its batches as the farm does.
+pub data Diagnosis { look_alikes: List<List<Source>>, best: Explanation }
 
 pub fn diagnose(records: Farm) -> Diagnosis {
-  var sources = List<Source>(), batches_of = List<List<Size>>()
-  for source in records.sources() {
-    inspected = records.exposed_by(source).filter(at => records.batches[at].tally.inspected() > 0)
-    if inspected.is_empty() { continue }
-    sources.push(source)
-    batches_of.push(inspected)
+  var look_alikes = List<List<Source>>(), batches_of = List<List<Size>>()
+  groups = records.sources().group_by(source => records.evidence_about(source))
+  for evidence, group in take groups {
+    if evidence.is_empty() { continue }
+    look_alikes.push(group)
+    batches_of.push(evidence)
   }
 
   reach = Frozen.of(Reach(batches_of, records.batches.size))
+  cost = scoring.cost_of_blame(look_alikes.sum(group => group.size))
 
   // From a low rate, heavy losses all over the farm get pinned on everyone's ancestor. From the
   // farm's overall rate, an outbreak that took in most of the farm looks ordinary. So try both.
-  from_low = settle(records, reach, scoring.typical_loss_rate())
-  from_overall = settle(records, reach, scoring.loss_rate(records.tally()))
+  from_low = settle(records, reach, cost, scoring.typical_loss_rate())
+  from_overall = settle(records, reach, cost, scoring.loss_rate(records.tally()))
   Diagnosis {
-    sources,
+    look_alikes,
     best: if from_low.fit > from_overall.fit { from_low.best } else { from_overall.best },
   }
 }
@@ -43,19 +45,18 @@ fn points_at(records: Farm, rate: LossRate) -> List<Int> {
 type Attempt { best: Explanation, fit: Int }
 
 // Estimates the rate again from the bags that are left unexplained, for as long as that helps.
-fn settle(records: Farm, reach: Frozen<Reach>, start: LossRate) -> Attempt {
-  var current = attempt(records, reach, start)
+fn settle(records: Farm, reach: Frozen<Reach>, cost: Int, start: LossRate) -> Attempt {
+  var current = attempt(records, reach, cost, start)
   loop {
     rate = scoring.loss_rate(records.tally_of(unexplained(current.best)))
-    next = attempt(records, reach, rate)
+    next = attempt(records, reach, cost, rate)
     if next.fit <= current.fit { return current }
     current = next
   }
 }
 
-fn attempt(records: Farm, reach: Frozen<Reach>, rate: LossRate) -> Attempt {
-  var best =
-    Explanation(reach, points_at(records, rate), scoring.cost_of_blame(reach.batches_of.size))
+fn attempt(records: Farm, reach: Frozen<Reach>, cost: Int, rate: LossRate) -> Attempt {
+  var best = Explanation(reach, points_at(records, rate), cost)
   search.improve(edit best)
   Attempt { fit: scoring.baseline(records.tally(), rate) + best.total, best }
 }

@@ -3,7 +3,10 @@ import ./samples { Shelf, farm_of, shelf }
 fn blamed(shelves: [Shelf]) -> List<Text> {
   records = farm_of(shelves)
   found = diagnose(records)
-  found.best.blamed.keys().map(at => records.name(found.sources[at])).sorted()
+  found.best.blamed.keys()
+    .flat_map(at => found.look_alikes[at])
+    .map(source => records.name(source))
+    .sorted()
 }
 
 // Three cultures crossed with three runs, in batches of 20. `spoiled` has a row for each culture.

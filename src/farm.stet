@@ -32,6 +32,14 @@ pub data Farm { batches: List<Batch>, runs: List<Run> }
 // Somewhere that contamination could have begun, as a position in the farm's batches or runs.
 pub type Source = batch(Size) | run(Size)
 
+// The key of the order that `Farm.sources` lists them in.
+pub fn Source.order(self) -> (Int, Size) {
+  match self {
+    :run(at) => (0, at)
+    :batch(at) => (1, at)
+  }
+}
+
 pub fn Farm.sources(self) -> List<Source> {
   claim every source: Source { result.has(source) == @has(source) }
 
@@ -149,6 +157,14 @@ pub fn Farm.exposed_by(self, source: Source) -> List<Size> {
   }
 
   exposed
+}
+
+// Returns the inspected batches that a source would have exposed, in the farm's order. They're all
+// that the records say for or against it.
+pub fn Farm.evidence_about(self, source: Source) -> List<Size> {
+  require @has(source)
+
+  @exposed_by(source).filter(at => @batches[at].tally.inspected() > 0).sorted()
 }
 
 // Whether each batch is the source, was in its run, or was seeded from an earlier one on the list.

@@ -43,12 +43,7 @@ pub fn outbreaks(records: Farm) -> List<Outbreak> {
   var all = List<Outbreak>()
   for blamed, candidates in stand_ins {
     worth = found.best.worth(blamed)
-    ranked = candidates.map(other => Ranked {
-      source: found.sources[other.source],
-      score: worth + other.change,
-    })
-
-    (suspects, less_likely) = divide(ranked)
+    (suspects, less_likely) = divide(score_each(found.look_alikes, candidates, worth))
     causes: List<List<Size>> = if is_weak { [] } else { separate_causes(edit found.best, blamed) }
     all.push(Outbreak {
       spoiled_batches: found.best.own_batches(blamed)
@@ -57,18 +52,33 @@ pub fn outbreaks(records: Farm) -> List<Outbreak> {
       strength: if is_weak { :weak } else { strength_of(worth - found.best.cost) },
       suspects,
       less_likely,
-      separate_causes: causes.map(cause => cause.map(at => found.sources[at])),
+      separate_causes: causes.map(cause => members(found.look_alikes, cause)),
     })
   }
 
   all.sorted_by(outbreak => (-outbreak.suspects[0].score, outbreak.spoiled_batches.first() else 0))
 }
 
+// Gives each candidate's score to all of its look-alikes.
+fn score_each(look_alikes: [List<Source>], candidates: [StandIn], worth: Int) -> List<Ranked> {
+  var ranked = List<Ranked>()
+  for candidate in candidates {
+    score = worth + candidate.change
+    ranked += look_alikes[candidate.source].map(source => Ranked { source, score })
+  }
+
+  ranked.sorted_by(one => one.source.order())
+}
+
+fn members(look_alikes: [List<Source>], groups: [Size]) -> List<Source> {
+  groups.flat_map(at => look_alikes[at]).sorted_by(source => source.order())
+}
+
 fn strength_of(surplus: Int) -> Strength {
   if surplus >= strong_surplus { :strong } else { :moderate }
 }
 
-// A source, and how the explanation's total changes if it takes the place of a blamed one.
+// One of the explanation's sources, and how its total changes if that replaces a blamed one.
 data StandIn { source: Size, change: Int }
 
 // For each blamed source, returns those from the pool that could take its place, itself included.

@@ -72,6 +72,25 @@ test "moderate losses with few other bags to compare still give leads" {
   expect lead.suspects.map(one => records.name(one.source)) == ["R", "C"]
 }
 
+// R1 takes in all of C0's bags. B2 used to be left out, as nothing was left for it to explain.
+test "a partial suspect's look-alike is one too, even if another cause overlaps them" {
+  records = farm_of([
+    shelf("C2", "R0", 0, 5),
+    shelf("C2", "R1", 0, 7),
+    shelf("C0", "R1", 12, 7),
+    shelf("C3", "R3", 0, 5),
+    shelf("C2", "R4", 20, 20),
+    shelf("C1", "R0", 0, 20),
+    shelf("C1", "R1", 5, 20),
+    shelf("C2", "R2", 0, 12),
+    shelf("C2", "R1", 2, 4),
+    shelf("C3", "R2", 2, 7),
+  ])
+  [outbreak] = outbreaks(records) else panic("there's one outbreak")
+  expect outbreak.separate_causes.map(cause => cause.map(source => records.name(source)).join(" "))
+    == ["R4 B4", "C0 B2", "R1 B6"]
+}
+
 // With few cultures and runs, generated shelves often share them.
 type Few = Int where 0 <= it < 3
 
