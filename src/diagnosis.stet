@@ -10,9 +10,13 @@ import ./search
 pub data Diagnosis { look_alikes: List<List<Source>>, best: Explanation }
 
 pub fn diagnose(records: Farm) -> Diagnosis {
+  claim every group in result.look_alikes { records.has_all_look_alikes(group) }
+
   var look_alikes = List<List<Source>>(), batches_of = List<List<Size>>()
   groups = records.sources().group_by(source => records.evidence_about(source))
   for evidence, group in take groups {
+    invariant every done in look_alikes { records.has_all_look_alikes(done) }
+
     if evidence.is_empty() { continue }
     look_alikes.push(group)
     batches_of.push(evidence)

@@ -164,7 +164,25 @@ pub fn Farm.exposed_by(self, source: Source) -> List<Size> {
 pub fn Farm.evidence_about(self, source: Source) -> List<Size> {
   require @has(source)
 
+  // It has each exposed batch that has a spoiled or a healthy bag, and no other.
+  claim every at: Size {
+    result.has(at)
+      == (@exposed_by(source).has(at) and @bags_in(at).spoiled + @bags_in(at).healthy > 0)
+  }
+
+  // So two sources that exposed the same ones get the same list.
+  claim result.strictly_sorted((a, b) => a < b)
+
   @exposed_by(source).filter(at => @batches[at].tally.inspected() > 0).sorted()
+}
+
+// Whether the list has every source that exposed the same inspected batches as one that's on it.
+pub spec fn Farm.has_all_look_alikes(self, sources: [Source]) -> Bool {
+  every one in sources {
+    @has(one) and every other in @sources() {
+      if @has(other) and @evidence_about(other) == @evidence_about(one) { sources.has(other) }
+    }
+  }
 }
 
 // Whether each batch is the source, was in its run, or was seeded from an earlier one on the list.

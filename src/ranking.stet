@@ -36,15 +36,30 @@ pub fn Outbreak.suspected(self) -> Set<Source> {
 
 // Returns the outbreaks, best supported first.
 pub fn outbreaks(records: Farm) -> List<Outbreak> {
+  claim every outbreak in result { keeps_ties(records, outbreak) }
+  claim every outbreak in result { is_cut_at_margin(outbreak) }
+
   var found = diagnosis.diagnose(records)
   is_weak = found.best.blamed.is_empty()
   if is_weak { found.best = found.leads(records, margin) }
+  prove every group in found.look_alikes { records.has_all_look_alikes(group) }
   stand_ins = try_stand_ins(edit found.best, found.best.reach.sources())
   var all = List<Outbreak>()
   for blamed, candidates in stand_ins {
+    invariant every done in all { keeps_ties(records, done) }
+    invariant every done in all { is_cut_at_margin(done) }
+
     worth = found.best.worth(blamed)
-    (suspects, less_likely) = divide(score_each(found.look_alikes, candidates, worth))
+    ranked = score_each(found.look_alikes, candidates, worth)
+    prove has_all_ties(records, ranked)
+    (suspects, less_likely) = divide(ranked)
+    prove has_all_ties(records, suspects)
     causes: List<List<Size>> = if is_weak { [] } else { separate_causes(edit found.best, blamed) }
+    cause_sources = causes.map(cause => members(found.look_alikes, cause))
+    prove every cause in cause_sources { records.has_all_look_alikes(cause) } by {
+      whole_groups_have_all_look_alikes(records, found.look_alikes, cause)
+    }
+
     all.push(Outbreak {
       spoiled_batches: found.best.own_batches(blamed)
         .filter(at => records.batches[at].tally.spoiled > 0)
@@ -52,17 +67,47 @@ pub fn outbreaks(records: Farm) -> List<Outbreak> {
       strength: if is_weak { :weak } else { strength_of(worth - found.best.cost) },
       suspects,
       less_likely,
-      separate_causes: causes.map(cause => members(found.look_alikes, cause)),
+      separate_causes: cause_sources,
     })
   }
 
   all.sorted_by(outbreak => (-outbreak.suspects[0].score, outbreak.spoiled_batches.first() else 0))
 }
 
+// Whether each suspect's look-alikes are suspects with the same score, and each partial suspect's
+// are candidates for the same cause.
+pub spec fn keeps_ties(records: Farm, outbreak: Outbreak) -> Bool {
+  has_all_ties(records, outbreak.suspects)
+    and every cause in outbreak.separate_causes { records.has_all_look_alikes(cause) }
+}
+
+// Whether the suspects are exactly the ranked sources within 100 points of the first, which is the
+// best.
+spec fn is_cut_at_margin(outbreak: Outbreak) -> Bool {
+  best = outbreak.suspects.first() else return false
+  (every one in outbreak.suspects { 0 <= best.score - one.score <= 100 })
+    and every one in outbreak.less_likely { best.score - one.score > 100 }
+}
+
+spec fn has_all_ties(records: Farm, ranked: [Ranked]) -> Bool {
+  every one in ranked {
+    records.has(one.source) and every other in records.sources() {
+      if records.has(other)
+          and records.evidence_about(other) == records.evidence_about(one.source) {
+        ranked.has(Ranked { source: other, score: one.score })
+      }
+    }
+  }
+}
+
 // Gives each candidate's score to all of its look-alikes.
 fn score_each(look_alikes: [List<Source>], candidates: [StandIn], worth: Int) -> List<Ranked> {
+  claim are_scored_alike(look_alikes, result)
+
   var ranked = List<Ranked>()
   for candidate in candidates {
+    invariant are_scored_alike(look_alikes, ranked)
+
     score = worth + candidate.change
     ranked += look_alikes[candidate.source].map(source => Ranked { source, score })
   }
@@ -70,8 +115,37 @@ fn score_each(look_alikes: [List<Source>], candidates: [StandIn], worth: Int) ->
   ranked.sorted_by(one => one.source.order())
 }
 
+spec fn are_scored_alike(look_alikes: [List<Source>], ranked: [Ranked]) -> Bool {
+  every one in ranked {
+    any group in look_alikes {
+      group.has(one.source)
+        and every source in group { ranked.has(Ranked { source, score: one.score }) }
+    }
+  }
+}
+
 fn members(look_alikes: [List<Source>], groups: [Size]) -> List<Source> {
+  claim are_whole_groups(look_alikes, result)
+
   groups.flat_map(at => look_alikes[at]).sorted_by(source => source.order())
+}
+
+spec fn are_whole_groups(look_alikes: [List<Source>], sources: [Source]) -> Bool {
+  every one in sources {
+    any group in look_alikes {
+      group.has(one) and every other in group { sources.has(other) }
+    }
+  }
+}
+
+proof fn whole_groups_have_all_look_alikes(
+  records: Farm,
+  groups: [List<Source>],
+  sources: [Source],
+) {
+  require are_whole_groups(groups, sources),
+    every group in groups { records.has_all_look_alikes(group) }
+  claim records.has_all_look_alikes(sources)
 }
 
 fn strength_of(surplus: Int) -> Strength {
@@ -138,12 +212,16 @@ fn divide(sources: [Ranked]) -> (List<Ranked>, List<Ranked>) {
     result.0.has(one) == (every other in sources { other.score - one.score <= 100 })
   }
 
+  claim every one in result.0 + result.1 { sources.has(one) }
   claim every one in sources { result.1.has(one) == not result.0.has(one) }
 
   // So two sources with the same score are never parted.
   claim every a in result.0 {
     every b in result.1 { a.score > b.score }
   }
+
+  // The best comes first.
+  claim result.0.size > 0 and every one in sources { one.score <= result.0[0].score }
 
   best = sources.max_by(one => one.score) else panic("there's at least one source")
   ordered = sources.sorted_by(one => -one.score)
