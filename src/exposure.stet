@@ -5,21 +5,43 @@ import ./farm { Farm, Source }
 
 pub fn describe(records: Farm, source: Source) -> Text {
   exposed = records.exposed_by(source).sorted()
+  header: List<Text> = ["Batch", "Kind", "Date", "Spoiled", "Healthy", "Unknown", "Reached"]
+  batches = exposed.size.with_noun("batch", "batches")
+  bag_count = records.tally_of(exposed).total().with_noun("bag", "bags")
+  "Exposed by {records.label(source)}: {batches}, with {bag_count}\n"
+    + indented_table([header] + table_rows(records, source), [
+      :left,
+      :left,
+      :left,
+      :right,
+      :right,
+      :right,
+    ])
+}
+
+fn table_rows(records: Farm, source: Source) -> List<List<Text>> {
+  require records.has(source)
+
+  // There's one row for each exposed batch, which starts with its name, and no other row.
+  claim result.size == records.exposed_by(source).size
+  claim every i, at in records.exposed_by(source).sorted() {
+    result[i].first() == records.batches[at].name
+  }
+
+  exposed = records.exposed_by(source).sorted()
   routes = routes_to(records, source, exposed)
-  var rows: List<List<Text>> = [
-    ["Batch", "Kind", "Date", "Spoiled", "Healthy", "Unknown", "Reached"],
-  ]
-  for at in exposed {
+  var rows = List<List<Text>>()
+  for next, at in exposed {
+    invariant rows.size == next
+    invariant every i, row in rows { row.first() == records.batches[exposed[i]].name }
+
     batch = records.batches[at]
     counts: List<Text> = if batch.kind is :bags { cells(batch.tally) } else { ["", "", ""] }
     route = routes.get(at) else panic("every exposed batch was reached somehow")
     rows.push([batch.name, batch.kind.name, "{batch.date}"] + counts + [route.join(", ")])
   }
 
-  batches = exposed.size.with_noun("batch", "batches")
-  bag_count = records.tally_of(exposed).total().with_noun("bag", "bags")
-  "Exposed by {records.label(source)}: {batches}, with {bag_count}\n"
-    + indented_table(rows, [:left, :left, :left, :right, :right, :right])
+  rows
 }
 
 fn routes_to(records: Farm, source: Source, exposed: [Size]) -> Map<Size, List<Text>> {

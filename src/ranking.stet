@@ -31,7 +31,14 @@ pub data Outbreak {
 
 // Returns every source that the records leave under suspicion, alone or with others.
 pub fn Outbreak.suspected(self) -> Set<Source> {
+  claim every source: Source { result.has(source) == @has_suspect(source) }
+
   Set.of(@suspects.map(suspect => suspect.source) + @separate_causes.flat_map(cause => cause))
+}
+
+pub spec fn Outbreak.has_suspect(self, source: Source) -> Bool {
+  (any one in @suspects { one.source == source })
+    or any cause in @separate_causes { cause.has(source) }
 }
 
 // Returns the outbreaks, best supported first.

@@ -17,28 +17,86 @@ const strays_shown = 10
 // Unexplained losses of more than one bag in this many get a warning.
 const worrying_one_in = 10
 
-pub fn trace(records: Farm) -> Text {
-  outbreaks = ranking.outbreaks(records)
-  var sections: List<Text> = [summary(records, outbreaks)]
+pub fn trace(records: Farm) -> Text { sections(records, ranking.outbreaks(records)).join("\n") }
+
+fn sections(records: Farm, outbreaks: [Outbreak]) -> List<Text> {
+  claim every outbreak in outbreaks { tells_of(result, records, outbreak) }
+  claim if not at_risk(records, outbreaks).is_empty() {
+    result.has(at_risk_list(records, at_risk(records, outbreaks)))
+  }
+
+  var all: List<Text> = [summary(records, outbreaks)]
   for at, outbreak in outbreaks {
-    sections.push(heading(records, outbreak, at + 1))
-    sections.push(ranking_table(records, outbreak))
-    if outbreak.suspects.size > 1 { sections.push(tie(records, outbreak.suspects)) }
-    if not outbreak.separate_causes.is_empty() { sections.push(separate_causes(records, outbreak)) }
-    for source in outbreak.suspected() { sections.push(exposure.describe(records, source)) }
+    invariant every done in outbreaks[..at] { tells_of(all, records, done) }
+
+    all += outbreak_sections(records, outbreak, at + 1)
   }
 
-  at_risk = Set.of(
-    outbreaks
-      .flat_map(outbreak => outbreak.suspected().keys())
-      .flat_map(source => records.exposed_by(source))
-  )
-  if not at_risk.is_empty() {
-    sections.push(at_risk_list(records, at_risk.keys().sorted()))
+  to_pull = at_risk(records, outbreaks)
+  if not to_pull.is_empty() { all.push(at_risk_list(records, to_pull)) }
+  if records.tally().spoiled > 0 { all.push(elsewhere(records, to_pull)) }
+  all
+}
+
+fn outbreak_sections(records: Farm, outbreak: Outbreak, number: Int) -> List<Text> {
+  claim tells_of(result, records, outbreak)
+
+  var all: List<Text> = [heading(records, outbreak, number), ranking_table(records, outbreak)]
+  if outbreak.suspects.size > 1 { all.push(tie(records, outbreak.suspects)) }
+  if not outbreak.separate_causes.is_empty() { all.push(separate_causes(records, outbreak)) }
+  all + outbreak.suspected().keys().map(source => exposure.describe(records, source))
+}
+
+// Whether the sections have what each of the outbreak's suspects exposed, and if there are several,
+// the notice that the records can't tell them apart.
+spec fn tells_of(all: [Text], records: Farm, outbreak: Outbreak) -> Bool {
+  (every source: Source {
+    if outbreak.has_suspect(source) { all.has(exposure.describe(records, source)) }
+  })
+    and (outbreak.suspects.size < 2 or all.has(tie(records, outbreak.suspects)))
+    and (outbreak.separate_causes.is_empty() or all.has(separate_causes(records, outbreak)))
+}
+
+// Returns the batches to pull or check.
+fn at_risk(records: Farm, outbreaks: [Outbreak]) -> Set<Size> {
+  // It has all that any suspect or partial suspect exposed, and nothing else.
+  claim every at: Size {
+    result.has(at) == any outbreak in outbreaks { puts_at_risk(records, outbreak, at) }
   }
 
-  if records.tally().spoiled > 0 { sections.push(elsewhere(records, at_risk)) }
-  sections.join("\n")
+  var batches = Set<Size>()
+  for next, outbreak in outbreaks {
+    invariant every at: Size {
+      batches.has(at) == any done in outbreaks[..next] { puts_at_risk(records, done, at) }
+    }
+
+    batches.add_all(exposed_in(records, outbreak))
+  }
+
+  batches
+}
+
+fn exposed_in(records: Farm, outbreak: Outbreak) -> Set<Size> {
+  claim every at: Size { result.has(at) == puts_at_risk(records, outbreak, at) }
+
+  var batches = Set<Size>()
+  suspected = outbreak.suspected().keys()
+  for next, source in suspected {
+    invariant every done in suspected[..next] { records.has(done) }
+    invariant every at: Size {
+      batches.has(at) == any done in suspected[..next] { records.exposed_by(done).has(at) }
+    }
+
+    batches.extend(records.exposed_by(source))
+  }
+
+  batches
+}
+
+spec fn puts_at_risk(records: Farm, outbreak: Outbreak, at: Size) -> Bool {
+  any source: Source {
+    outbreak.has_suspect(source) and records.has(source) and records.exposed_by(source).has(at)
+  }
 }
 
 fn summary(records: Farm, outbreaks: [Outbreak]) -> Text {
@@ -166,21 +224,44 @@ fn separate_causes(records: Farm, outbreak: Outbreak) -> Text {
   ) + indented_table(causes, [])
 }
 
-fn at_risk_list(records: Farm, at_risk: [Size]) -> Text {
+fn at_risk_list(records: Farm, to_pull: Set<Size>) -> Text {
   var text = "TO PULL OR CHECK: all that any suspect exposed\n"
-  for kind in Kind.all {
-    batches = at_risk.filter(at => records.batches[at].kind == kind)
-    if not batches.is_empty() {
-      text += paragraph("{kind.name}: {names(records, batches)}", "  ")
-    }
+  for (kind, batches) in by_kind(records, to_pull) {
+    text += paragraph("{kind.name}: {names(records, batches)}", "  ")
   }
 
   text
 }
 
+// Sorts the batches under the kinds that have any.
+fn by_kind(records: Farm, batches: Set<Size>) -> List<(Kind, List<Size>)> {
+  claim every at in 0..records.batches.size {
+    batches.has(at) == any group in result { group.1.has(at) }
+  }
+
+  in_order = batches.keys().sorted()
+  var groups = List<(Kind, List<Size>)>()
+  for next, kind in Kind.all {
+    invariant every group in groups {
+      every at in group.1 { batches.has(at) }
+    }
+
+    invariant every at in in_order {
+      if at < records.batches.size and Kind.all[..next].has(records.batches[at].kind) {
+        any group in groups { group.1.has(at) }
+      }
+    }
+
+    of_kind = in_order.filter(at => records.batches[at].kind == kind)
+    if not of_kind.is_empty() { groups.push((kind, of_kind)) }
+  }
+
+  groups
+}
+
 // Accounts for the bags that no suspect exposed, which are what the suspects were compared with.
-fn elsewhere(records: Farm, at_risk: Set<Size>) -> Text {
-  others = List.filled_by(records.batches.size, at => Size(at)).filter(at => not at_risk.has(at))
+fn elsewhere(records: Farm, to_pull: Set<Size>) -> Text {
+  others = List.filled_by(records.batches.size, at => Size(at)).filter(at => not to_pull.has(at))
   tally = records.tally_of(others)
   if tally.inspected() == 0 {
     return paragraph(
