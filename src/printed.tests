@@ -1,0 +1,152 @@
+// Reads the printed report back as a farmer would, and checks it against the farm's rows.
+import ./bags { Tally }
+import ./report
+import ./tangled { Tangle }
+
+// A row of a ranking. `label` is as in "sterilizer run R2", and `name` is its last word.
+data Row { label: Text, name: Text, verdict: Text, score: Text, counts: Text }
+
+// An outbreak's ranking, and the sections between it and the next outbreak's.
+data Printed { ranking: List<Row>, sections: List<Text> = [] }
+
+fn cells(line: Str) -> List<Text> {
+  line.split_text("  ").list().map(cell => "{cell.trim()}").filter(cell => not cell.is_empty())
+}
+
+fn unwrapped(text: Str) -> Text { text.words().list().join(" ") }
+
+fn read_row(line: Str) -> Row {
+  [_, label, verdict, score, spoiled, healthy, unknown, ..] = cells(line) else panic("a short row")
+  name = label.cut_last(' ').1 else panic("a label has a noun and a name")
+  Row { label, name, verdict, score, counts: "{spoiled} {healthy} {unknown}" }
+}
+
+fn read_outbreaks(text: Str) -> List<Printed> {
+  var outbreaks = List<Printed>()
+  for section in text.split_text("\n\n") {
+    if section.starts_with("  Rank") {
+      outbreaks.push(Printed { ranking: section.lines()[1..].map(line => read_row(line)) })
+    } else if not outbreaks.is_empty() {
+      outbreaks[outbreaks.size - 1].sections.push(section)
+    }
+  }
+
+  outbreaks
+}
+
+fn Printed.suspected(self) -> List<Row> { @ranking.filter(row => row.verdict != "less likely") }
+
+fn Printed.section(self, opening: Str) -> Text? {
+  @sections.first_where(section => unwrapped(section).starts_with(opening))
+}
+
+fn counts(bags: Tally) -> Text { "{bags.spoiled} {bags.healthy} {bags.unknown}" }
+
+fn in_words(bags: Tally) -> Text {
+  "{bags.spoiled} spoiled, {bags.healthy} healthy, {bags.unknown} unknown."
+}
+
+fn check_exposure_list(tangle: Tangle, outbreak: Printed, suspect: Row) {
+  exposed = tangle.exposed(suspect.name)
+  list = outbreak.section("Exposed by {suspect.label}:") else panic("a suspect has no list")
+  table = list.lines()[2..].map(line => cells(line))
+  expect table.map(row => row[0]).sorted() == exposed.keys().sorted()
+  for row in table.filter(row => row[1] == "bags") {
+    expect row[3..6].join(" ") == counts(tangle.bags_in(Set.of([row[0]])))
+  }
+
+  bags = tangle.bags_in(exposed)
+  expect list.contains(": {exposed.size} batch")
+  expect list.contains(", with {bags.spoiled + bags.healthy + bags.unknown} bag")
+}
+
+fn names_to_pull(text: Str) -> List<Text> {
+  list = text.split_text("\n\n").list().first_where(section => section.starts_with("TO PULL"))
+    else return []
+  words = list.lines()[1..].join(" ").replace(",", "").words().list().map(word => "{word}")
+  words.filter(word => word != "and" and not word.ends_with(":"))
+}
+
+test "each suspect's list has all that it exposed, and the list to pull has them all" {
+  for seed in 0..300 {
+    tangle = Tangle(seed)
+    text = report.trace(tangle.load())
+    var to_pull = Set<Text>()
+    for outbreak in read_outbreaks(text) {
+      for row in outbreak.ranking {
+        expect row.counts == counts(tangle.bags_in(tangle.exposed(row.name)))
+      }
+
+      for suspect in outbreak.suspected() {
+        check_exposure_list(tangle, outbreak, suspect)
+        to_pull.add_all(tangle.exposed(suspect.name))
+      }
+    }
+
+    expect names_to_pull(text).sorted() == to_pull.keys().sorted()
+  }
+}
+
+test "every spoiled bag is in the summary, and is either to be pulled or counted at the end" {
+  for seed in 0..300 {
+    tangle = Tangle(seed)
+    text = report.trace(tangle.load())
+    everything = Set.of(tangle.made.map(batch => batch.name))
+    expect unwrapped(text).cut(':').1?.starts_with(" {in_words(tangle.bags_in(everything))}")
+      == true
+    others = tangle.bags_in(everything.difference(Set.of(names_to_pull(text))))
+    if others.spoiled > 0 {
+      expect unwrapped(text).contains("Bags that no suspect exposed: {in_words(others)}")
+    }
+  }
+}
+
+fn check_tie(tangle: Tangle, outbreak: Printed) {
+  suspects = outbreak.ranking.filter(row => row.verdict == "suspect")
+  notice = outbreak.section("The records can't tell {suspects[0].label}")
+  expect (notice is not none) == (suspects.size > 1)
+  if notice is none { return }
+  labels = suspects.map(row => row.label)
+  are_alike = suspects.all(row => tangle.evidence(row.name) == tangle.evidence(suspects[0].name))
+  reason = if are_alike {
+    "they exposed exactly the same inspected bags"
+  } else {
+    "their scores are too close"
+  }
+
+  expect unwrapped(notice else "").starts_with(
+    "The records can't tell {labels[..labels.size - 1].join(", ")} and {labels[labels.size - 1]} apart: {reason}."
+  )
+}
+
+// Returns the labels of the candidates for each separate cause.
+fn Printed.causes(self) -> List<List<Text>> {
+  notice = @section("The records can't tell one source from") else return []
+  notice.lines()
+    .filter(line => line.starts_with("  "))
+    .map(line => line.trim().split_text(" or ").list().map(label => "{label}"))
+}
+
+test "sources with the same inspected bags are suspected together, and the report says so" {
+  var partial_ties = 0
+  for seed in 0..300 {
+    tangle = Tangle(seed)
+    for outbreak in read_outbreaks(report.trace(tangle.load())) {
+      check_tie(tangle, outbreak)
+      for one in outbreak.suspected() {
+        for name in tangle.sources() {
+          if name == one.name or tangle.evidence(name) != tangle.evidence(one.name) { continue }
+          other =
+            outbreak.ranking.first_where(row => row.name == name) else panic("{name} is left out")
+          expect (other.verdict, other.score) == (one.verdict, one.score)
+          if one.verdict == "suspect" { continue }
+          expect outbreak.causes().any(cause => cause.has(one.label) and cause.has(other.label))
+          partial_ties += 1
+        }
+      }
+    }
+  }
+
+  // These farms have to go on reaching the rarer case.
+  expect partial_ties > 50
+}
