@@ -1,4 +1,6 @@
+import ./bags { Tally }
 import ./samples { Shelf, farm_of, shelf }
+import ./tangled { Made, Tangle }
 
 const clean_shelves: List<Shelf> = [shelf("Clean", "R8", 0, 20), shelf("Clean", "R9", 1, 19)]
 
@@ -132,5 +134,130 @@ test "on any farm, suspects exposed spoiled bags, and their look-alikes are susp
         }
       }
     }
+  }
+}
+
+fn scores_by_name(records: Farm, outbreak: Outbreak) -> Map<Text, Int> {
+  Map.of(outbreak.suspects + outbreak.less_likely, one => (records.name(one.source), one.score))
+}
+
+// Healthy bags that another outbreak exposed too were already counted against that one.
+test "a source that adds only healthy bags to another's ranks below it" {
+  var compared = 0
+  for seed in 0..300 {
+    tangle = Tangle(seed)
+    records = tangle.load()
+    evidence = Map.of(tangle.sources(), name => (name, tangle.evidence(name)))
+    all = outbreaks(records)
+    for at, outbreak in all {
+      var explained = Set<Text>()
+      for other_at, other in all {
+        if other_at == at { continue }
+        for one in other.suspects { explained.add_all(evidence[records.name(one.source)]) }
+      }
+
+      scores = scores_by_name(records, outbreak)
+      for wide, wide_score in scores {
+        for narrow, narrow_score in scores {
+          added = evidence[wide].difference(evidence[narrow])
+          if not evidence[wide].has_all(evidence[narrow]) or tangle.bags_in(added).spoiled > 0 {
+            continue
+          }
+
+          expect wide_score <= narrow_score
+          if explained.has_all(added) { continue }
+          expect wide_score < narrow_score
+          compared += 1
+        }
+      }
+    }
+  }
+
+  expect compared > 1000
+}
+
+// The other may not stay a suspect. With seed 372, the healthy bags lower the farm's ordinary
+// losses so far that a third source, with three more spoiled bags, overtakes both.
+test "a healthy batch under one of two tied suspects clears it, and ranks it below the other" {
+  var compared = 0
+  for seed in 0..400 {
+    var tangle = Tangle(seed)
+    before = tangle.load()
+    [outbreak] = outbreaks(before) else continue
+    [first, second, ..] = outbreak.suspects.map(one => before.name(one.source)) else continue
+    if tangle.evidence(first) != tangle.evidence(second) or tangle.exposed(second).has(first) {
+      continue
+    }
+
+    healthy = Made { name: "Healthy", kind: "bags", bags: Tally { healthy: 40 } }
+    tangle.made.push(
+      if first.starts_with("R") {
+        Made { ..healthy, runs: [first] }
+      } else {
+        Made { ..healthy, parents: [first] }
+      }
+    )
+    after = tangle.load()
+    for found in outbreaks(after) {
+      expect found.suspects.all(one => after.name(one.source) != first)
+      scores = scores_by_name(after, found)
+      if not scores.has(first) { continue }
+      expect scores[second] - scores[first] > 100
+      compared += 1
+    }
+  }
+
+  expect compared > 10
+}
+
+test "everyone's ancestor isn't a suspect while another of its lines stays healthy" (
+  drawn: List<AnyShelf>,
+) {
+  sick = drawn.map(one => shelf("Sick", "R{one.run}", one.spoiled.bags, one.healthy.bags + 1))
+  records = farm_of(sick + [shelf("Clean", "R9", 0, 20)])
+  for outbreak in outbreaks(records) {
+    expect outbreak.suspects.all(one => records.name(one.source) != "Master")
+  }
+}
+
+test "with one outbreak, a source's score is the points of the batches that it exposed" {
+  var compared = 0
+  for seed in 0..300 {
+    tangle = Tangle(seed)
+    records = tangle.load()
+    found = diagnosis.diagnose(records)
+    best = found.best
+    if best.blamed.size != 1 { continue }
+    [outbreak] = outbreaks(records) else panic("one source was blamed")
+    scores = scores_by_name(records, outbreak)
+    points = Map.of(
+      List.filled_by(best.points.size, at => at),
+      at => (records.batches[at].name, best.points[at]),
+    )
+    leader = tangle.exposed(records.name(found.look_alikes[best.blamed.keys()[0]][0]))
+    for name in tangle.sources() {
+      exposed = tangle.exposed(name)
+      shared = exposed.intersection(leader)
+
+      // A source is ranked if it exposed any of the outbreak's batches that look contaminated.
+      is_ranked = shared.any(batch => points[batch] > 0)
+      expect scores.has(name) == is_ranked
+      if is_ranked {
+        expect scores[name] == exposed.keys().sum(batch => points[batch])
+      }
+    }
+
+    compared += 1
+  }
+
+  expect compared > 50
+}
+
+test "the number of unknown bags changes nothing in a ranking" {
+  for seed in 0..300 {
+    var tangle = Tangle(seed)
+    before = outbreaks(tangle.load())
+    for edit batch in tangle.made { batch.bags.unknown *= batch.bags.unknown * 1000 }
+    expect outbreaks(tangle.load()) == before
   }
 }

@@ -60,7 +60,7 @@ pub fn Tangle.load(self) -> Farm {
   var transfers = List<Text>(), runs = List<Text>(), inspections = List<Text>()
   for Made { name, kind, parents, runs: batch_runs, bags } in @made {
     count = bags.spoiled + bags.healthy + bags.unknown
-    if parents.is_empty() { transfers.push("2026-03-01,,{name},{kind},") }
+    if parents.is_empty() { transfers.push("2026-03-01,,{name},{kind},{count}") }
     for parent in parents { transfers.push("2026-03-01,{parent},{name},{kind},{count}") }
     for run in batch_runs { runs.push("2026-03-01,{run},{name}") }
     if kind == "bags" {
