@@ -70,6 +70,10 @@ pub fn Farm.label(self, source: Source) -> Text {
 
 // A run and a batch can have the same name, so there may be two.
 pub fn Farm.sources_named(self, name: Str) -> List<Source> {
+  claim every source in @sources() {
+    result.has(source) == (unicode.name_key(@name(source)) == unicode.name_key(name))
+  }
+
   key = unicode.name_key(name)
   @sources().filter(source => unicode.name_key(@name(source)) == key)
 }

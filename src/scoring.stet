@@ -41,10 +41,13 @@ pub fn points(batch: Tally, rate: LossRate) -> Int {
   to_points(log_of_mean(log_ratios))
 }
 
-// Whatever is known of the bags that weren't inspected, it doesn't change a batch's points.
+// Whatever is known of the bags that weren't inspected, it doesn't change a batch's points, or
+// the estimate of ordinary losses that they're weighed against.
 pub proof fn unknown_bags_are_ignored(a: Tally, b: Tally, rate: LossRate) {
   require a.spoiled == b.spoiled, a.healthy == b.healthy
   claim points(a, rate) == points(b, rate)
+  claim loss_rate(a) == loss_rate(b)
+  claim baseline(a, rate) == baseline(b, rate)
 }
 
 // How likely these bags are if all their losses are ordinary. An explanation's total is relative to
