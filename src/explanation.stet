@@ -51,6 +51,10 @@ pub data Gain { in_favor: Int = 0, against: Int = 0 }
 pub fn Gain.net(self) -> Int { @in_favor - @against }
 
 pub fn Explanation.gain(self, source: Size) -> Gain {
+  // Each batch that the source would add counts once, and a clean one counts against it.
+  claim result.in_favor == @reach.batches_of[source].sum(batch => max(@open_points(batch), 0))
+  claim result.against == @reach.batches_of[source].sum(batch => max(-@open_points(batch), 0))
+
   var gain = Gain {}
   for batch in @reach.batches_of[source] {
     if @explains(batch) { continue }
@@ -59,6 +63,12 @@ pub fn Explanation.gain(self, source: Size) -> Gain {
   }
 
   gain
+}
+
+// A batch's points, or none of them if a blamed source already explains it.
+spec fn Explanation.open_points(self, batch: Size) -> Int {
+  is_open = batch < @points.size and batch < @blamed_for.size and @blamed_for[batch].size == 0
+  if is_open { @points[batch] } else { 0 }
 }
 
 // Returns the batches that no other blamed source exposes.

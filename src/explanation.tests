@@ -1,3 +1,5 @@
+import random
+
 // Source 0 exposes all four batches, 1 and 2 overlap, and 3 exposes only a clean batch.
 const batches_of: List<List<Size>> = [[0, 1, 2, 3], [0, 1], [1, 2], [3]]
 const batch_points: List<Int> = [500, 400, 300, -150]
@@ -27,6 +29,40 @@ test "the total counts each exposed batch once, less the cost of each source" (
         == explanation.own_batches(blamed).sum(batch => batch_points[batch])
     }
   }
+}
+
+test "the totals and worths stay right through any changes, however the sources overlap" (
+  seed: Int,
+) {
+  var rng = random.new(seed)
+  points = List.filled_by(6, _ => rng.between(-300, 600))
+  reach = List.filled_by(6, _ => List.filled_by(6, at => Size(at)).filter(_ => rng.chance(0.4)))
+  var explanation = Explanation(Frozen.of(Reach(reach, 6)), points, 200)
+  for _ in 0..20 {
+    source = Size(rng.below(6))
+    before = copy explanation.blamed
+    if before.has(source) {
+      explanation.acquit(source)
+    } else {
+      change = explanation.bring_in(source)
+      if rng.chance(0.3) {
+        explanation.undo(change)
+        expect explanation.blamed == before
+      }
+    }
+
+    blamed = explanation.blamed.keys()
+    expect explanation.total == plain_total(reach, points, blamed)
+    for one in blamed {
+      without = plain_total(reach, points, blamed.filter(other => other != one))
+      expect explanation.worth(one) - 200 == explanation.total - without
+    }
+  }
+}
+
+fn plain_total(reach: [List<Size>], points: [Int], blamed: [Size]) -> Int {
+  Set.of(blamed.flat_map(source => reach[source])).keys().sum(batch => points[batch])
+    - 200 * blamed.size
 }
 
 test "a source is only worth the batches that nothing else explains" {
