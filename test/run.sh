@@ -34,6 +34,12 @@ expect_text out "The records can't tell sterilizer run R1, culture Dish"
 expect_exit 0 "$PROGRAM" exposed farm R1
 expect_text out 'from Rye'
 
+# A list that was cut short mustn't pass for a whole one.
+if [ -w /dev/full ]; then
+  expect_exit 3 sh -c '"$PROGRAM" trace farm > /dev/full'
+  expect_text err 'the output is incomplete'
+fi
+
 echo '2026-03-07,R1,Oats' >> farm/runs.csv
 expect_exit 1 "$PROGRAM" exposed farm R1
 expect_text err 'runs.csv:3'
