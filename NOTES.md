@@ -8,6 +8,9 @@
   were made from it afterwards.
 - **Should mold seen on a dish or in grain count as evidence?** The spec speaks only of bags, so an
   inspection of anything else is refused.
+- **Should the report also point out ties among the less likely sources?** Today it only does so for
+  suspects and partial suspects. Less likely sources with the same score share a rank, and the cut
+  after five of them can fall inside a tie.
 
 ## Rules that must always hold
 1. An exposure list has everything downstream of its source, including bags seeded from grain that
@@ -33,6 +36,7 @@
   several lines is refused if it has two separators, and a date that stands alone like a row's.
 - Ordinary losses are estimated from the bags that no blamed source exposed, up to 1 in 3. Leads are
   weighed against 1 in 50.
-- A ranking shows every suspect, and the five best of the other sources.
+- One of an outbreak's separate causes can lie wholly within another. Both are still listed.
+- A ranking shows every suspect and partial suspect, and the five best of the other sources.
 - The report warns if more than 1 in 10 of the inspected bags that no suspect exposed are spoiled,
   or if none of those were inspected.

@@ -56,20 +56,44 @@ likely source, use `exposed`. A source that spoils only about a tenth of its bag
 ordinary losses, and one whose inspected bags all lie within another outbreak is hidden by it.
 
 ## What's proved, and what's tested
+The proofs follow a record from its file to the report. They cover the runs that finish.
+
 Proved:
-- A source's exposure list has the source, or all that went through the run, and everything seeded
-  from anything on the list. It has nothing else. Reading those links from the files, and printing
-  the list, are only tested.
-- If a batch's inspections are accepted, its counts are the latest inspection's, every other bag is
-  unknown, and no earlier inspection found more spoiled. Which inspections are refused is only tested.
-- A batch's points don't depend on its unknown bags, and a batch with no inspected bags has none.
-- Of the sources that were scored for an outbreak, the suspects are exactly those within 100 points
-  of the best. The scores, and the wording of a tie, are only tested.
+- **Reading.** Unless the files are refused, they're valid CSV, and give as many records as they have
+  rows that aren't blank. Which rows count as blank, that a record says what its cells say, and the
+  wording and line of a problem are only tested.
+- **Linking.** Unless the records are refused, each name is one batch or one run. Every transfer
+  from a batch is a link, every run row is in its run's load, and there are no other links or loads.
+  That sound records are accepted, and that loops and clashing run dates are refused, is only tested.
+- **Bags.** In an accepted farm, each batch has the counts of its own latest inspection, its other
+  bags are unknown, and no earlier inspection found more spoiled. A batch's counts are refused exactly
+  if they exceed its size, disagree on one day, or have fewer spoiled than before.
+- **Exposure.** A source's list has the source, or all that went through the run, and everything
+  seeded from anything on the list. It has nothing else, and nothing twice. The bags of a list of
+  batches are added up exactly.
+- **Unknown bags** don't change a batch's points, or the loss rate that's estimated from a set of
+  bags. A batch with no inspected bags has no points. That they change nothing in a whole ranking is
+  only tested.
+- **Ties.** Of the sources that were scored for an outbreak, the suspects are exactly those within
+  100 points of the best. Any source on the farm that exposed the same inspected batches as a suspect
+  is a suspect too, with the same score. If it matches a partial suspect, it's a candidate for the
+  same cause.
+- **The report** has an exposure section for every suspect and partial suspect, and a section on the
+  tie wherever there are several suspects or separate causes. An exposure table is made from one row
+  for each exposed batch. TO PULL OR CHECK is made from exactly the batches that they exposed. The
+  proofs stop at those rows and batches: the words and the layout are only tested, by reading the
+  printed reports of 300 made-up farms back against their records.
 
 Only tested:
-- That healthy bags count against a source, and which sources are blamed. On 200 made-up farms with
-  one planted source, it ranked first, alone or tied, on 198. On 200 with none, 2 raised an alarm.
+- That healthy bags count against a source. It's proved that what a source would add to the blamed
+  ones is the sum of its unexplained batches' points, but not that healthy bags give negative points,
+  or how those sums become scores. On 300 made-up farms, a source that adds only healthy bags to
+  another's never ranks above it, and ranks below it unless another outbreak exposed those bags.
+- Which sources are scored and blamed. On 200 made-up farms with one planted source, it ranked first,
+  alone or tied, on 198. On 200 with none, 2 raised an alarm.
 - The search for the best set of sources, which can stop short. Against trying every set, it found
   the best in at least 491 of 500 random cases.
-- The refusals and the warnings.
+- Spotting a row that two stray quotes have hidden in another row's cell, which is still valid CSV.
+  It goes by the hidden row's date, so it can miss one whose date is broken too.
+- The warnings and the exit codes.
 - Size. A farm of 62,000 batches and 2 million bags takes 1 to 12 seconds.
