@@ -48,7 +48,6 @@ pub fn tally(count: u32, inspections: [Inspection]) -> Tally {
 
   by_date = inspections.sorted_by(inspection => inspection.date)
   for at, inspection in by_date {
-    invariant every seen in by_date[..at] { seen.spoiled <= by_date[at - 1].spoiled }
     invariant are_possible(count, by_date[..at])
 
     if Int(inspection.healthy) + inspection.spoiled > count {

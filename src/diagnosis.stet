@@ -15,6 +15,7 @@ pub fn diagnose(records: Farm) -> Diagnosis {
   var look_alikes = List<List<Source>>(), batches_of = List<List<Size>>()
   groups = records.sources().group_by(source => records.evidence_about(source))
   for evidence, group in take groups {
+    // A group is kept or dropped as a whole.
     invariant every done in look_alikes { records.has_all_look_alikes(done) }
 
     if evidence.is_empty() { continue }

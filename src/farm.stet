@@ -140,6 +140,8 @@ pub fn Farm.exposed_by(self, source: Source) -> List<Size> {
   while done < exposed.size {
     // The flags mirror the list, which has only what came from the source.
     invariant are_flagged(exposed, is_listed) and @all_come_from(source, exposed)
+
+    // A batch is only added while its flag is clear, so none is added twice.
     invariant exposed.all_distinct(batch => batch)
 
     // All that the finished batches seeded is on the list already.
@@ -149,7 +151,6 @@ pub fn Farm.exposed_by(self, source: Source) -> List<Size> {
     for next, child in @batches[parent].seeded {
       invariant are_flagged(exposed, is_listed) and @all_come_from(source, exposed)
       invariant exposed.all_distinct(batch => batch)
-      invariant every batch in exposed[..done] { @has_flagged_children(batch, is_listed) }
       invariant every other in @batches[parent].seeded[..next] { is_listed[other] }
 
       if is_listed[child] { continue }

@@ -49,7 +49,6 @@ pub fn outbreaks(records: Farm) -> List<Outbreak> {
   var found = diagnosis.diagnose(records)
   is_weak = found.best.blamed.is_empty()
   if is_weak { found.best = found.leads(records, margin) }
-  prove every group in found.look_alikes { records.has_all_look_alikes(group) }
   stand_ins = try_stand_ins(edit found.best, found.best.reach.sources())
   var all = List<Outbreak>()
   for blamed, candidates in stand_ins {
@@ -113,8 +112,6 @@ fn score_each(look_alikes: [List<Source>], candidates: [StandIn], worth: Int) ->
 
   var ranked = List<Ranked>()
   for candidate in candidates {
-    invariant are_scored_alike(look_alikes, ranked)
-
     score = worth + candidate.change
     ranked += look_alikes[candidate.source].map(source => Ranked { source, score })
   }

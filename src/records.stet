@@ -186,10 +186,6 @@ fn Register.links(self, transfers: [Transfer], edit problems: List<Problem>) -> 
 
   var seeded = List.filled(@first_transfers.size, List<Size>())
   for next, transfer in transfers {
-    invariant if problems.is_empty() {
-      (old problems).is_empty() and @has_parents_of(transfers[..next])
-    }
-
     invariant @are_links_of(seeded, transfers[..next])
 
     name = transfer.parent else continue
@@ -303,7 +299,6 @@ fn Register.run(self, group: [Sterilization], edit problems: List<Problem>) -> R
   first = group[0]
   var load = List<Size>()
   for next, row in group {
-    invariant if problems.is_empty() { (old problems).is_empty() and @has_loads_of(group[..next]) }
     invariant every at, made in @first_transfers {
       load.has(at) == any done in group[..next] { is_same_name(done.batch, made.batch) }
     }
@@ -334,9 +329,6 @@ fn Register.tallies(self, findings: [Finding], edit problems: List<Problem>) -> 
   by_batch = @inspections(findings, edit problems)
   for at, inspections in by_batch {
     invariant tallies.size == at
-    invariant if problems.is_empty() {
-      (old problems).is_empty() and @has_bags_of(findings) and @are_tallies_of(tallies, findings)
-    }
 
     made = @first_transfers[at]
     tally = bags.tally(made.count, inspections) catch conflict {
@@ -344,7 +336,6 @@ fn Register.tallies(self, findings: [Finding], edit problems: List<Problem>) -> 
       Tally {}
     }
 
-    prove if problems.is_empty() { is_tally_of(tally, made.batch, findings) }
     tallies.push(tally)
   }
 

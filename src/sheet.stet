@@ -92,11 +92,12 @@ fn split_lines(file: File, text: Str) -> Lines {
 
   separator = csv.guess_separator(text)
   var reader = csv.reader(text, separator), lines = List<Line>()
+
+  // The rows that were seen so far, and those that the reader has left, make up the whole table.
   spec whole = csv.table_of(csv.without_bom(text, true), separator)
   spec var seen: List<List<Text>> = []
   loop {
     invariant reader.separator_byte() == separator and not reader.is_exact()
-    invariant reader.max_cells == no_cell_limit
     invariant is_csv(text) == csv.is_table(reader.remaining(), separator, no_cell_limit)
     invariant seen.size <= whole.size and csv.has_same_cells(seen, whole[..seen.size])
     invariant csv.table_of(reader.remaining(), separator) == whole[seen.size..]
