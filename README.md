@@ -62,12 +62,14 @@ Proved:
 - **Reading.** Unless the files are refused, they're valid CSV, and give as many records as they have
   rows that aren't blank. Which rows count as blank, that a record says what its cells say, and the
   wording and line of a problem are only tested.
-- **Linking.** Unless the records are refused, each name is one batch or one run. Every transfer
-  from a batch is a link, every run row is in its run's load, and there are no other links or loads.
-  That sound records are accepted, and that loops and clashing run dates are refused, is only tested.
+- **Linking.** Unless the records are refused, no two batches share a name, and no two runs do.
+  Every transfer from a batch is a link, every run row is in its run's load, and there are no other
+  links or loads. That sound records are accepted, and that loops and clashing run dates are
+  refused, is only tested.
 - **Bags.** In an accepted farm, each batch has the counts of its own latest inspection, its other
-  bags are unknown, and no earlier inspection found more spoiled. A batch's counts are refused exactly
-  if they exceed its size, disagree on one day, or have fewer spoiled than before.
+  bags are unknown, and no earlier inspection found more spoiled. The check of one batch's
+  inspections fails exactly if they exceed its size, disagree on one day, or have fewer spoiled than
+  before. That this failure is then reported is only tested.
 - **Exposure.** A source's list has the source, or all that went through the run, and everything
   seeded from anything on the list. It has nothing else, and nothing twice. The bags of a list of
   batches are added up exactly.
@@ -79,10 +81,11 @@ Proved:
   is a suspect too, with the same score. If it matches a partial suspect, it's a candidate for the
   same cause.
 - **The report** has an exposure section for every suspect and partial suspect, and a section on the
-  tie wherever there are several suspects or separate causes. An exposure table is made from one row
-  for each exposed batch. TO PULL OR CHECK is made from exactly the batches that they exposed. The
-  proofs stop at those rows and batches: the words and the layout are only tested, by reading the
-  printed reports of 300 made-up farms back against their records.
+  tie wherever there are several suspects or separate causes. The rows for an exposure table name
+  each exposed batch once. The batches for TO PULL OR CHECK are exactly those that the suspects and
+  partial suspects exposed. The proofs stop there. Turning those rows, batches and sections into the
+  printed text is only tested, by reading the reports of 300 made-up farms back against their
+  records.
 
 Only tested:
 - That healthy bags count against a source. It's proved that what a source would add to the blamed
