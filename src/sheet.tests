@@ -57,6 +57,12 @@ test "ditto marks that join two rows are reported, whichever column has them" {
   expect read_all(text) == ["inspections.csv:2: a quote joins this row to a later one"]
 }
 
+test "ditto marks are reported even if the row that they hide has a broken date" {
+  date = each("1/3/2026", "")
+  expect read_all("date,batch,healthy,notes\n2026-03-01,B1,3,\"\n{date},B2,3,\"\n")
+    == ["inspections.csv:2: a quote joins this row to a later one"]
+}
+
 test "a note can have several lines, with commas or a date" {
   note = each("wet,\ngreen, and sour, too", "moved on\n2026-03-02, by Ann")
   expect read_all("date,batch,healthy,notes\n2026-03-01,B1,3,\"{note}\"\n2026-03-01,B2,3\n")
