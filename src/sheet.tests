@@ -63,6 +63,67 @@ test "ditto marks are reported even if the row that they hide has a broken date"
     == ["inspections.csv:2: a quote joins this row to a later one"]
 }
 
+// The three columns that are read, in every order, with the others before, among or after them.
+fn layouts() -> List<List<Text>> {
+  var found = List<List<Text>>()
+  needed: List<Text> = ["date", "batch", "healthy"]
+  for first in needed {
+    for second in needed.filter(name => name != first) {
+      order = [first, second] + needed.filter(name => name != first and name != second)
+      for at in 0..=3 {
+        for count in 1..=3 {
+          found.push(order[..at] + List.filled_by(count, n => "notes{n}") + order[at..])
+        }
+      }
+    }
+  }
+
+  found
+}
+
+fn cells_under(header: [Text], date: Str) -> List<Text> {
+  header.map(column => match column {
+    "date" => "{date}"
+    "batch" => "B1"
+    "healthy" => "3"
+    else => ""
+  })
+}
+
+fn is_lost_in_silence(table: [List<Text>], separator: Str) -> Bool {
+  lines = read_all(table.map(cells => cells.join(separator)).join("\n"))
+  lines.size < table.size - 1 and not lines.any(line => line.starts_with("inspections.csv:"))
+}
+
+test "wherever two ditto marks stand, and whatever else is wrong, no row is lost in silence" {
+  separator = each(",", ", ", ";", "\t")
+  date = each("2026-03-01", "1/3/2026", "")
+  for header in layouts() {
+    for above in 0..header.size {
+      for below in 0..header.size {
+        var table = [header, cells_under(header, "2026-03-01"), cells_under(header, date)]
+        table[1][above] = "\""
+        table[2][below] = "\""
+        expect not is_lost_in_silence(table, separator)
+      }
+    }
+  }
+}
+
+test "a quote that one note opens and a later one closes loses no row in silence" {
+  separator = each(",", ";", "\t")
+  date = each("2026-03-01", "1/3/2026", "")
+  opening = each("\"", "\"wet")
+  closing = each("\"", "spots of 2\"")
+  for header in layouts() {
+    notes = header.find("notes0") else panic("each layout has notes")
+    var table = [header, cells_under(header, "2026-03-01"), cells_under(header, date)]
+    table[1][notes] = opening
+    table[2][notes] = closing
+    expect not is_lost_in_silence(table, separator)
+  }
+}
+
 test "a note can have several lines, with commas or a date" {
   note = each("wet,\ngreen, and sour, too", "moved on\n2026-03-02, by Ann")
   expect read_all("date,batch,healthy,notes\n2026-03-01,B1,3,\"{note}\"\n2026-03-01,B2,3\n")
