@@ -33,7 +33,8 @@
 - If a run and a batch share a name, `exposed` lists both.
 - Files have to be UTF-8. Commas, semicolons, tabs or bars can separate their cells.
 - Two stray quotes, such as ditto marks, would hide the rows between them in one cell. So a cell of
-  several lines is refused if it has two separators, and a date that stands alone like a row's.
+  several lines is refused if it begins and ends with a separator or a line break, or if it has two
+  separators, and either they have no space after them or a date stands alone like a row's.
 - Ordinary losses are estimated from the bags that no blamed source exposed, up to 1 in 3. Leads are
   weighed against 1 in 50.
 - One of an outbreak's separate causes can lie wholly within another. Both are still listed.

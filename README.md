@@ -97,6 +97,7 @@ Only tested:
 - The search for the best set of sources, which can stop short. Against trying every set, it found
   the best in at least 491 of 500 random cases.
 - Spotting a row that two stray quotes have hidden in another row's cell, which is still valid CSV.
-  It goes by the hidden row's date, so it can miss one whose date is broken too.
+  Ditto marks are tried in every pair of cells. Quotes that are part of a note's words can still hide
+  a row, if they're in different columns or the row has both a broken date and spaces between cells.
 - The warnings and the exit codes.
 - Size. A farm of 62,000 batches and 2 million bags takes 1 to 12 seconds.

@@ -126,11 +126,27 @@ fn split_lines(file: File, text: Str) -> Lines {
 
 fn is_blank(cells: [Text]) -> Bool { cells.all(cell => unicode.trim(cell).is_empty()) }
 
-// Two stray quotes, such as ditto marks, are valid CSV for one cell that holds all that's between
-// them. A note can have several lines too, but it's unlikely to have a date among separate cells.
+// Two stray quotes are valid CSV for one cell that holds all that's between them. A note can have
+// several lines too, so this looks for what a note is unlikely to have.
 fn hides_a_row(cell: Str, separator: csv.Separator) -> Bool {
-  if not cell.has('\n') { return false }
-  cell.split(separator).count() >= min_row_cells and cell.lines().any(line => {
+  cell.has('\n') and (is_between_dittos(cell, separator) or looks_like_cells(cell, separator))
+}
+
+// A ditto mark is alone in its cell, so the text after it begins with that cell's end, and the text
+// before it ends with that cell's start.
+fn is_between_dittos(cell: Str, separator: csv.Separator) -> Bool {
+  inside = cell.trim_chars(" ")
+  [inside.get(0), inside.get(inside.size - 1)].all(
+    edge => edge is some(byte) and (byte == separator or byte is '\r' | '\n')
+  )
+}
+
+// In a sentence, a comma has a space or the line's end after it, and a date doesn't stand alone.
+fn looks_like_cells(cell: Str, separator: csv.Separator) -> Bool {
+  pieces = cell.split(separator).list()
+  if pieces.size < min_row_cells { return false }
+  unspaced = pieces[1..].count(piece => piece.get(0) is not some(' ' | '\r' | '\n'))
+  unspaced >= min_row_cells - 1 or cell.lines().any(line => {
     line.split(separator).any(piece => time.Date.parse(unicode.trim(piece)) is not none)
   })
 }
