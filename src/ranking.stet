@@ -5,7 +5,7 @@
 import ./diagnosis
 import ./explanation { Explanation }
 import ./farm { Farm, Source }
-import ./search
+import ./search { Prices }
 
 // Sources that are within this many points, a factor of 10, can't be told apart.
 pub const margin = 100
@@ -50,6 +50,7 @@ pub fn outbreaks(records: Farm) -> List<Outbreak> {
   is_weak = found.best.blamed.is_empty()
   if is_weak { found.best = found.leads(records, margin) }
   stand_ins = try_stand_ins(edit found.best, found.best.reach.sources())
+  prices = Prices.of(found.best)
   var all = List<Outbreak>()
   for blamed, candidates in stand_ins {
     invariant every done in all { keeps_ties(records, done) }
@@ -60,7 +61,12 @@ pub fn outbreaks(records: Farm) -> List<Outbreak> {
     prove has_all_ties(records, ranked)
     (suspects, less_likely) = divide(ranked)
     prove has_all_ties(records, suspects)
-    causes: List<List<Size>> = if is_weak { [] } else { separate_causes(edit found.best, blamed) }
+    causes: List<List<Size>> = if is_weak {
+      []
+    } else {
+      separate_causes(edit found.best, blamed, prices)
+    }
+
     cause_sources = causes.map(cause => members(found.look_alikes, cause))
     prove every cause in cause_sources { records.has_all_look_alikes(cause) } by {
       whole_groups_have_all_look_alikes(records, found.look_alikes, cause)
@@ -188,10 +194,10 @@ fn try_stand_ins(edit best: Explanation, pool: [Size]) -> Map<Size, List<StandIn
 
 // Tries several narrower sources in place of a blamed one, as with two failed runs in place of
 // their common culture. It leaves the explanation as it found it.
-fn separate_causes(edit best: Explanation, blamed: Size) -> List<List<Size>> {
-  pool = search.narrower_than(best, blamed).sorted()
+fn separate_causes(edit best: Explanation, blamed: Size, prices: Prices) -> List<List<Size>> {
+  pool = search.narrower_than(best, blamed, prices, margin).sorted()
   before = best.total
-  trial = search.split(edit best, blamed)
+  trial = search.split(edit best, blamed, prices, margin)
   slack = margin - (before - best.total)
   var causes = List<List<Size>>()
   if trial.blamed.size > 1 and slack >= 0 {

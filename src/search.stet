@@ -7,10 +7,11 @@ pub fn improve(edit best: Explanation) {
   _ = fill(edit best, contenders)
   loop {
     start = best.total
+    prices = Prices.of(best)
     for source in contenders {
       before = best.total
       change = if best.blamed.has(source) {
-        split(edit best, source)
+        split(edit best, source, prices, 0)
       } else {
         best.bring_in(source)
       }
@@ -22,19 +23,37 @@ pub fn improve(edit best: Explanation) {
   }
 }
 
-// Replaces a blamed source with narrower ones, each of which explains only some of its batches.
-pub fn split(edit best: Explanation, source: Size) -> Change {
-  narrower = narrower_than(best, source)
+// How far the total would fall if each source were blamed as well. Working that out means going
+// through all of an ancestor's batches, which takes minutes if it's done again for each outbreak.
+pub type Prices { of_blame: List<Int> }
+
+pub fn Prices.of(best: Explanation) -> Prices {
+  Prices { of_blame: best.reach.sources().map(source => best.cost - best.gain(source).net()) }
+}
+
+// The most that replacing a blamed source can save: its cost, and the points of its clean batches.
+fn burden(best: Explanation, source: Size) -> Int {
+  best.cost + best.own_batches(source).sum(batch => max(-best.points[batch], 0))
+}
+
+// Replaces a blamed source with narrower ones, each of which explains only some of its batches. It
+// passes over any whose price alone would lower the total by more than `slack`.
+pub fn split(edit best: Explanation, source: Size, prices: Prices, slack: Int) -> Change {
+  narrower = narrower_than(best, source, prices, slack)
   best.acquit(source)
   Change { blamed: fill(edit best, narrower), acquitted: [source] }
 }
 
-// Returns the sources that expose some of this one's own contaminated batches, but not all.
-pub fn narrower_than(best: Explanation, source: Size) -> List<Size> {
+// Returns the affordable sources that expose some of this one's own contaminated batches, but not
+// all.
+pub fn narrower_than(best: Explanation, source: Size, prices: Prices, slack: Int) -> List<Size> {
+  budget = burden(best, source) + slack
   contaminated = best.own_batches(source).filter(batch => best.points[batch] > 0)
   var shared = Map<Size, Int>()
   for batch in contaminated {
-    for other in best.reach.sources_of[batch] { shared.increment(other) }
+    for other in best.reach.sources_of[batch] {
+      if prices.of_blame[other] <= budget { shared.increment(other) }
+    }
   }
 
   shared.filter_map((other, count) => if count < contaminated.size { other } else { none })
