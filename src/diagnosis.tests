@@ -37,6 +37,32 @@ test "two failed runs aren't pinned on everyone's ancestor" {
   expect blamed(grid([[20, 20, 0], [20, 20, 0], [20, 20, 0]])) == ["R0", "R1"]
 }
 
+// C0 looks purest at first, but R1 then takes in its only batch.
+test "a needless third cause doesn't leave two failed runs pinned on everyone's ancestor" {
+  expect blamed([
+    shelf("C2", "R0", 0, 5),
+    shelf("C2", "R1", 0, 7),
+    shelf("C0", "R1", 12, 7),
+    shelf("C3", "R3", 0, 5),
+    shelf("C2", "R4", 20, 20),
+    shelf("C1", "R0", 0, 20),
+    shelf("C1", "R1", 5, 20),
+    shelf("C2", "R2", 0, 12),
+    shelf("C2", "R1", 2, 4),
+    shelf("C3", "R2", 2, 7),
+  ]) == ["B4", "R1", "R4"]
+}
+
+test "two bad cultures aren't pinned on the four runs that they shared" {
+  var shelves = List.filled(6, shelf("Clean", "R9", 0, 20))
+  for culture in ["C0", "C1"] {
+    shelves.push(shelf(culture, "R8", 0, 1))
+    for run, spoiled in [40, 16, 7, 3] { shelves.push(shelf(culture, "R{run}", spoiled, 0)) }
+  }
+
+  expect blamed(shelves) == ["C0", "C1"]
+}
+
 test "everyone's ancestor is blamed when everything is spoiled" {
   expect blamed(grid([[12, 18, 11], [15, 14, 20], [13, 16, 9]])) == ["Master"]
 }
