@@ -1,4 +1,6 @@
+import ./exhaustive
 import ./samples { Shelf, farm_of, shelf }
+import ./tangled { Tangle }
 
 fn blamed(shelves: [Shelf]) -> List<Text> {
   records = farm_of(shelves)
@@ -84,4 +86,14 @@ test "a farm with nothing spoiled, or nothing inspected, blames nothing" {
   expect blamed(grid([[0, 0, 0]])).is_empty()
   expect blamed([Shelf { culture: "C", run: "R", unknown: 20 }]).is_empty()
   expect blamed([]).is_empty()
+}
+
+test "no set of sources fits a farm better than the blamed ones" {
+  set_time_limit(120s)
+  for seed in 0..500 {
+    for tangle in [Tangle(seed), Tangle.crossed(seed)] {
+      best = diagnose(tangle.load()).best
+      expect exhaustive.all_fits(best).map(fit => fit.total).max() == best.total
+    }
+  }
 }

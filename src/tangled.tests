@@ -52,6 +52,37 @@ pub fn Tangle.new(seed: Int) -> Tangle {
   Tangle { made }
 }
 
+// A few cultures are each split over a few runs. Two cultures are bad, or else two runs are, so the
+// other kind often fits too. The batches under Clean show what's ordinary.
+pub fn Tangle.crossed(seed: Int) -> Tangle {
+  var rng = random.new(seed), made: List<Made> = [Made { name: "Master", kind: "culture" }]
+  runs = rng.between(2, 6)
+  are_runs_bad = rng.chance(0.5)
+  for culture in 0..rng.between(2, 4) {
+    made.push(Made { name: "C{culture}", kind: "culture", parents: ["Master"] })
+    for run in 0..runs {
+      if rng.chance(0.15) { continue }
+      is_bad = (if are_runs_bad { run } else { culture }) < 2 and rng.chance(0.9)
+      size = amounts[rng.between(4, 7)]
+      spoiled = if is_bad { rng.between(1, size) } else { 0 }
+      made.push(Made {
+        name: "B{culture}{run}",
+        kind: "bags",
+        parents: ["C{culture}"],
+        runs: ["R{run}"],
+        bags: Tally { spoiled, healthy: size - spoiled, unknown: 1 },
+      })
+    }
+  }
+
+  made.push(Made { name: "Clean", kind: "culture", parents: ["Master"] })
+  for n in 0..rng.between(1, 5) {
+    made.push(Made { name: "K{n}", kind: "bags", parents: ["Clean"], bags: Tally { healthy: 40 } })
+  }
+
+  Tangle { made }
+}
+
 fn one_or_two(edit rng: random.Rng, prefix: Str, choices: Int) -> List<Text> {
   List.filled_by(if rng.chance(0.3) { 2 } else { 1 }, _ => "{prefix}{rng.below(choices)}")
 }
