@@ -37,7 +37,6 @@
   separators, and either they have no space after them or a date stands alone like a row's.
 - Ordinary losses are estimated from the bags that no blamed source exposed, up to 1 in 3. Leads are
   weighed against 1 in 50.
-- One of an outbreak's separate causes can lie wholly within another. Both are still listed.
 - A ranking shows every suspect and partial suspect, and the five best of the other sources.
 - The report warns if more than 1 in 10 of the inspected bags that no suspect exposed are spoiled,
   or if none of those were inspected.

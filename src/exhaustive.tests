@@ -14,7 +14,8 @@ pub fn all_fits(problem: Explanation) -> List<Fit> {
     }))
   }
 
-  sets.filter(set => set.all(one => own_points(problem, set, one).sum() > problem.cost))
+  sets
+    .filter(set => set.all(one => own_points(problem, set, one).sum() > problem.cost))
     .map(set => Fit { sources: set, total: total_of(problem, set) })
 }
 

@@ -130,6 +130,16 @@ pub fn Explanation.acquit(edit self, source: Size) {
 // A change to an explanation, which has been made and can be undone.
 pub data Change { blamed: List<Size> = [], acquitted: List<Size> = [] }
 
+// Adds a later change. A source that one of them blamed and the other acquitted is in neither list.
+pub fn Change.add(edit self, later: Change) {
+  for source in later.blamed { cancel_or_push(edit @acquitted, edit @blamed, source) }
+  for source in later.acquitted { cancel_or_push(edit @blamed, edit @acquitted, source) }
+}
+
+fn cancel_or_push(edit opposite: List<Size>, edit same: List<Size>, source: Size) {
+  if opposite.find(source) is some(at) { _ = opposite.remove(at) } else { same.push(source) }
+}
+
 // Blames a source, and acquits those that are then no longer worth their cost.
 pub fn Explanation.bring_in(edit self, source: Size) -> Change {
   var change = Change { blamed: [source] }

@@ -82,3 +82,21 @@ test "a wider source replaces those that it makes needless, until that's undone"
   explanation.undo(change)
   expect explanation.blamed == Set.of([1, 2]) and explanation.total == 800
 }
+
+test "several changes can be undone as one, even if they reverse each other" (
+  toggles: List<AnySource>,
+) {
+  var explanation = empty(), change = Change {}
+  explanation.blame(1)
+  for source in toggles {
+    if explanation.blamed.has(source) {
+      explanation.acquit(source)
+      change.add(Change { acquitted: [source] })
+    } else {
+      change.add(explanation.bring_in(source))
+    }
+  }
+
+  explanation.undo(change)
+  expect explanation.blamed == Set.of([1]) and explanation.total == 700
+}

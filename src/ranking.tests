@@ -74,8 +74,8 @@ test "moderate losses with few other bags to compare still give leads" {
   expect lead.suspects.map(one => records.name(one.source)) == ["R", "C"]
 }
 
-// R1 takes in all of C0's bags. B2 used to be left out, as nothing was left for it to explain.
-test "a partial suspect's look-alike is one too, even if another cause overlaps them" {
+// R1 takes in all of C0's bags, so C0 and its look-alike B2 aren't a cause of their own.
+test "a source that lies wholly within a cause isn't listed as a separate one" {
   records = farm_of([
     shelf("C2", "R0", 0, 5),
     shelf("C2", "R1", 0, 7),
@@ -88,9 +88,9 @@ test "a partial suspect's look-alike is one too, even if another cause overlaps 
     shelf("C2", "R1", 2, 4),
     shelf("C3", "R2", 2, 7),
   ])
-  [outbreak] = outbreaks(records) else panic("there's one outbreak")
-  expect outbreak.separate_causes.map(cause => cause.map(source => records.name(source)).join(" "))
-    == ["R4 B4", "C0 B2", "R1 B6"]
+  expect outbreaks(records)
+      .map(outbreak => outbreak.suspected().keys().map(source => records.name(source)).join(" "))
+    == ["R4 B4", "R1"]
 }
 
 // With few cultures and runs, generated shelves often share them.

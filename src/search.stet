@@ -41,7 +41,9 @@ fn burden(best: Explanation, source: Size) -> Int {
 pub fn split(edit best: Explanation, source: Size, prices: Prices, slack: Int) -> Change {
   narrower = narrower_than(best, source, prices, slack)
   best.acquit(source)
-  Change { blamed: fill(edit best, narrower), acquitted: [source] }
+  var change = Change { acquitted: [source] }
+  change.add(fill(edit best, narrower))
+  change
 }
 
 // Returns the affordable sources that expose some of this one's own contaminated batches, but not
@@ -84,11 +86,11 @@ fn offer(source: Size, gain: Gain, cost: Int) -> Offer? {
   Offer { source, purity: F64(gain.in_favor) / F64(gain.against + cost) }
 }
 
-// Blames sources from the pool while any is worth its cost, and returns them. The purest goes
-// first. Going by the largest gain would start with everyone's ancestor, since it has every spoiled
-// batch, and leave nothing for the real sources to explain.
-fn fill(edit best: Explanation, pool: [Size]) -> List<Size> {
-  var offers = Heap<Offer>(), added = List<Size>()
+// Blames sources from the pool while any is worth its cost, and acquits those that they make
+// needless. The purest goes first. Going by the largest gain would start with everyone's ancestor,
+// since it has every spoiled batch, and leave nothing for the real sources to explain.
+fn fill(edit best: Explanation, pool: [Size]) -> Change {
+  var offers = Heap<Offer>(), change = Change {}
   for source in pool {
     if offer(source, best.gain(source), best.cost) is some(first) { offers.push(first, is_purer) }
   }
@@ -98,10 +100,9 @@ fn fill(edit best: Explanation, pool: [Size]) -> List<Size> {
     if current.purity < stale.purity {
       offers.push(current, is_purer)
     } else {
-      best.blame(current.source)
-      added.push(current.source)
+      change.add(best.bring_in(current.source))
     }
   }
 
-  added
+  change
 }
