@@ -95,7 +95,7 @@ Only tested:
 - Which sources are scored and blamed. On 200 made-up farms with one planted source, it ranked first,
   alone or tied, on 198. On 200 with none, 2 raised an alarm.
 - The search for the best set of sources, which can stop short. Against trying every set, it found
-  the best in at least 491 of 500 random cases.
+  the best on all of 1,000 made-up farms, and in 496 of 500 cases where sources overlap at random.
 - Spotting a row that two stray quotes have hidden in another row's cell, which is still valid CSV.
   Ditto marks are tried in every pair of cells. Quotes that are part of a note's words can still hide
   a row, if they're in different columns or the row has both a broken date and spaces between cells.

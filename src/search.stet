@@ -1,6 +1,11 @@
 // Looks for the explanation with the highest total. Trying every set of sources is out of reach, so
-// it makes a good first choice, and then merges and splits sources for as long as that helps.
+// it makes a good first choice, and then merges, splits and regroups sources for as long as that
+// helps.
 import ./explanation { Change, Explanation, Gain, Reach }
+
+// Regrouping is tried for every source, so it has to be quick. It leaves alone any outbreaks that
+// have more inspected batches than this between them.
+const max_regrouped = 500
 
 pub fn improve(edit best: Explanation) {
   contenders = best.reach.sources().filter(source => best.gain(source).in_favor > best.cost)
@@ -16,6 +21,15 @@ pub fn improve(edit best: Explanation) {
         best.bring_in(source)
       }
 
+      if best.total <= before { best.undo(change) }
+    }
+
+    // Regrouping is slower, so it waits until nothing else helps.
+    if best.total > start { continue }
+    for source in contenders {
+      if best.blamed.has(source) { continue }
+      before = best.total
+      change = regroup(edit best, source, prices, 0)
       if best.total <= before { best.undo(change) }
     }
 
@@ -59,6 +73,58 @@ pub fn narrower_than(best: Explanation, source: Size, prices: Prices, slack: Int
   }
 
   shared.filter_map((other, count) => if count < contaminated.size { other } else { none })
+}
+
+// Blames a source in place of all its rivals, and finds others for the batches that this leaves
+// unexplained, as with two cultures in place of the runs that they shared. It does nothing if the
+// source's price alone would lower the total by more than `slack`.
+pub fn regroup(edit best: Explanation, source: Size, prices: Prices, slack: Int) -> Change {
+  require not best.blamed.has(source)
+
+  rivals = best.rivals_of(source)
+  size = rivals.sum(rival => best.reach.batches_of[rival].size)
+  if rivals.is_empty() or size > max_regrouped { return Change {} }
+  if prices.of_blame[source] > rivals.sum(rival => burden(best, rival)) + slack { return Change {} }
+
+  for rival in rivals { best.acquit(rival) }
+  var change = Change { acquitted: rivals }
+  change.add(best.bring_in(source))
+  pool = partners(best, source, rivals)
+  change.add(fill(edit best, pool))
+  change.add(merge(edit best, pool))
+  change
+}
+
+// Returns the sources that could explain what the acquitted rivals left, without making the source
+// that replaced them needless.
+fn partners(best: Explanation, source: Size, rivals: [Size]) -> List<Size> {
+  var found = Set<Size>()
+  for batch in rivals.flat_map(rival => best.reach.batches_of[rival]) {
+    if best.points[batch] > 0 and not best.explains(batch) {
+      found.extend(best.reach.sources_of[batch])
+    }
+  }
+
+  contaminated = best.own_batches(source).filter(batch => best.points[batch] > 0)
+  found.keys().filter(other => {
+    batches = best.reach.batches_of[other]
+    if rivals.has(other) or batches.size > max_regrouped { return false }
+    contaminated.filter(batch => not batches.has(batch)).sum(batch => best.points[batch])
+      > best.cost
+  })
+}
+
+// Brings in each source from the pool that's better than those that it makes needless.
+fn merge(edit best: Explanation, pool: [Size]) -> Change {
+  var change = Change {}
+  for source in pool {
+    if best.blamed.has(source) { continue }
+    before = best.total
+    trial = best.bring_in(source)
+    if best.total > before { change.add(trial) } else { best.undo(trial) }
+  }
+
+  change
 }
 
 // For when no source is worth its cost. Blames the one with the most points, and then any that

@@ -44,8 +44,7 @@ fn best_total_of_all_sets(batches_of: [List<Size>], points: [Int]) -> Int {
   best
 }
 
-// The search changes one source at a time, so it can stop short where two would have to be swapped
-// for two others at once.
+// Each of the search's moves is greedy, so it can stop short.
 test "the search nearly always finds the best of all sets, even when sources overlap at random" {
   var misses = 0
   for seed in 0..500 {
@@ -63,5 +62,5 @@ test "the search nearly always finds the best of all sets, even when sources ove
     if shortfall > 0 { misses += 1 }
   }
 
-  expect misses <= 9
+  expect misses <= 4
 }
