@@ -54,6 +54,32 @@ test "two failed runs that fit nearly as well as their culture are reported with
   expect report.contains("Exposed by sterilizer run R2: 2 batches")
 }
 
+// Each of two cultures was split over the same two runs, and all four batches are spoiled.
+fn crossed_shelves(spoiled: Int, healthy: Int) -> List<Shelf> {
+  [
+    shelf("C1", "R1", spoiled, healthy),
+    shelf("C1", "R2", spoiled, healthy),
+    shelf("C2", "R1", spoiled, healthy),
+    shelf("C2", "R2", spoiled, healthy),
+    Shelf { culture: "C1", run: "R3", unknown: 30 },
+  ]
+}
+
+test "two cultures that fit as well as two runs are reported, and their bags are to be pulled" {
+  report = words(crossed_shelves(15, 5) + clean_shelves + clean_shelves)
+  expect report.contains("culture: C1 and C2 bags: B0, B1, B2, B3 and B4 Bags")
+  expect report.contains(
+    "The records can't tell sterilizer run R1 and sterilizer run R2 from these 2 separate causes, which together fit nearly as well: culture C1 culture C2"
+  )
+}
+
+test "two cultures and two runs that each fit nearly as well as their ancestor are all reported" {
+  report = words(crossed_shelves(15, 5) + clean_shelves[..1])
+  expect report.contains("1 culture Master suspect")
+  expect report.contains("fit nearly as well: sterilizer run R1 sterilizer run R2")
+  expect report.contains("fit nearly as well: culture C1 culture C2")
+}
+
 test "the list to pull has what each of the tied suspects exposed" {
   shelves = [
     shelf("C", "R", 15, 5),
