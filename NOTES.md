@@ -37,6 +37,10 @@
   separators, and either they have no space after them or a date stands alone like a row's.
 - Ordinary losses are estimated from the bags that no blamed source exposed, up to 1 in 3. Leads are
   weighed against 1 in 50.
+- Separate causes are listed under each outbreak whose source they'd replace, and only if one of them
+  isn't already suspected.
+- Where outbreaks have more than 500 inspected batches between them, each is tried against single
+  sources and one set of narrower ones, but they aren't regrouped together.
 - A ranking shows every suspect and partial suspect, and the five best of the other sources.
 - The report warns if more than 1 in 10 of the inspected bags that no suspect exposed are spoiled,
   or if none of those were inspected.

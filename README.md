@@ -48,7 +48,8 @@ read, and 3 if the output was lost.
 - Several sources can be at fault at once. Each is an **outbreak**, and is scored on the batches that
   the others don't explain. A source that could replace two outbreaks gets a bonus for that.
 - A source within 100 points of the best is a **suspect** too: the records can't tell them apart.
-  A **partial suspect** is one of several separate causes that together fit as closely.
+  A **partial suspect** is one of several separate causes that together fit as closely, in place of
+  one outbreak's source or of several, as two cultures can in place of the two runs that they shared.
 - If no source has enough evidence to rule out chance, the best are given as **leads**.
 
 Each suspect's exposed batches are listed, and the report ends with all of them together. For a less
@@ -96,6 +97,8 @@ Only tested:
   alone or tied, on 198. On 200 with none, 2 raised an alarm.
 - The search for the best set of sources, which can stop short. Against trying every set, it found
   the best on all of 1,000 made-up farms, and in 496 of 500 cases where sources overlap at random.
+- The search for separate causes that fit nearly as well. Against trying every set, it left a source
+  unsuspected on 1 of those 1,000 farms.
 - Spotting a row that two stray quotes have hidden in another row's cell, which is still valid CSV.
   Ditto marks are tried in every pair of cells. Quotes that are part of a note's words can still hide
   a row, if they're in different columns or the row has both a broken date and spaces between cells.

@@ -103,7 +103,7 @@ test "every spoiled bag is in the summary, and is either to be pulled or counted
 
 fn check_tie(tangle: Tangle, outbreak: Printed) {
   suspects = outbreak.ranking.filter(row => row.verdict == "suspect")
-  notice = outbreak.section("The records can't tell {suspects[0].label}")
+  notice = outbreak.sections.first_where(section => unwrapped(section).contains(" apart: "))
   expect (notice is not none) == (suspects.size > 1)
   if notice is none { return }
   labels = suspects.map(row => row.label)
@@ -121,8 +121,9 @@ fn check_tie(tangle: Tangle, outbreak: Printed) {
 
 // Returns the labels of the candidates for each separate cause.
 fn Printed.causes(self) -> List<List<Text>> {
-  notice = @section("The records can't tell one source from") else return []
-  notice.lines()
+  @sections
+    .filter(section => unwrapped(section).contains(" separate causes, which together fit "))
+    .flat_map(notice => notice.lines().map(line => "{line}"))
     .filter(line => line.starts_with("  "))
     .map(line => line.trim().split_text(" or ").list().map(label => "{label}"))
 }

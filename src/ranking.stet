@@ -1,9 +1,9 @@
 // Ranks the sources that could have caused each outbreak.
 //
 // Each source in the best explanation stands for one outbreak. Which source the search picked may
-// have been a toss-up, so every other is tried in its place.
+// have been a toss-up, so every other is tried in its place, alone and together with others.
 import ./diagnosis
-import ./explanation { Explanation }
+import ./explanation { Change, Explanation }
 import ./farm { Farm, Source }
 import ./search { Prices }
 
@@ -25,20 +25,25 @@ pub data Outbreak {
   // These two are in order of score. The first is never empty.
   suspects: List<Ranked>,
   less_likely: List<Ranked>,
-  // If several separate causes fit nearly as well as one, this has the candidates for each.
-  separate_causes: List<List<Source>>,
+  alternatives: List<Alternative>,
 }
+
+// Several separate causes that together fit nearly as well as the sources that they'd replace, one
+// for each of some outbreaks. `causes` has the candidates for each, which are the partial suspects.
+pub data Alternative { replaced: List<Source>, causes: List<List<Source>> }
 
 // Returns every source that the records leave under suspicion, alone or with others.
 pub fn Outbreak.suspected(self) -> Set<Source> {
   claim every source: Source { result.has(source) == @has_suspect(source) }
 
-  Set.of(@suspects.map(suspect => suspect.source) + @separate_causes.flat_map(cause => cause))
+  causes = @alternatives.flat_map(alternative => alternative.causes)
+  Set.of(@suspects.map(suspect => suspect.source) + causes.flat_map(cause => cause))
 }
 
 pub spec fn Outbreak.has_suspect(self, source: Source) -> Bool {
-  (any one in @suspects { one.source == source })
-    or any cause in @separate_causes { cause.has(source) }
+  (any one in @suspects { one.source == source }) or any alternative in @alternatives {
+    any cause in alternative.causes { cause.has(source) }
+  }
 }
 
 // Returns the outbreaks, best supported first.
@@ -50,7 +55,7 @@ pub fn outbreaks(records: Farm) -> List<Outbreak> {
   is_weak = found.best.blamed.is_empty()
   if is_weak { found.best = found.leads(records, margin) }
   stand_ins = try_stand_ins(edit found.best, found.best.reach.sources())
-  prices = Prices.of(found.best)
+  swaps: List<Swap> = if is_weak { [] } else { near_swaps(edit found.best, stand_ins) }
   var all = List<Outbreak>()
   for blamed, candidates in stand_ins {
     invariant every done in all { keeps_ties(records, done) }
@@ -61,14 +66,12 @@ pub fn outbreaks(records: Farm) -> List<Outbreak> {
     prove has_all_ties(records, ranked)
     (suspects, less_likely) = divide(ranked)
     prove has_all_ties(records, suspects)
-    causes: List<List<Size>> = if is_weak {
-      []
-    } else {
-      separate_causes(edit found.best, blamed, prices)
-    }
-
-    cause_sources = causes.map(cause => members(found.look_alikes, cause))
-    prove every cause in cause_sources { records.has_all_look_alikes(cause) } by {
+    alternatives = swaps
+      .filter(swap => swap.replaced.has(blamed))
+      .map(swap => alternative_of(found.look_alikes, swap))
+    prove every alternative in alternatives {
+      every cause in alternative.causes { records.has_all_look_alikes(cause) }
+    } by {
       whole_groups_have_all_look_alikes(records, found.look_alikes, cause)
     }
 
@@ -79,7 +82,7 @@ pub fn outbreaks(records: Farm) -> List<Outbreak> {
       strength: if is_weak { :weak } else { strength_of(worth - found.best.cost) },
       suspects,
       less_likely,
-      separate_causes: cause_sources,
+      alternatives,
     })
   }
 
@@ -89,8 +92,9 @@ pub fn outbreaks(records: Farm) -> List<Outbreak> {
 // Whether each suspect's look-alikes are suspects with the same score, and each partial suspect's
 // are candidates for the same cause.
 pub spec fn keeps_ties(records: Farm, outbreak: Outbreak) -> Bool {
-  has_all_ties(records, outbreak.suspects)
-    and every cause in outbreak.separate_causes { records.has_all_look_alikes(cause) }
+  has_all_ties(records, outbreak.suspects) and every alternative in outbreak.alternatives {
+    every cause in alternative.causes { records.has_all_look_alikes(cause) }
+  }
 }
 
 // Whether the suspects are exactly the ranked sources within 100 points of the first, which is the
@@ -131,6 +135,15 @@ spec fn are_scored_alike(look_alikes: [List<Source>], ranked: [Ranked]) -> Bool 
       group.has(one.source)
         and every source in group { ranked.has(Ranked { source, score: one.score }) }
     }
+  }
+}
+
+fn alternative_of(look_alikes: [List<Source>], swap: Swap) -> Alternative {
+  claim every cause in result.causes { are_whole_groups(look_alikes, cause) }
+
+  Alternative {
+    replaced: swap.replaced.map(at => look_alikes[at][0]),
+    causes: swap.causes.map(cause => members(look_alikes, cause)),
   }
 }
 
@@ -192,25 +205,56 @@ fn try_stand_ins(edit best: Explanation, pool: [Size]) -> Map<Size, List<StandIn
   stand_ins
 }
 
-// Tries several narrower sources in place of a blamed one, as with two failed runs in place of
-// their common culture. It leaves the explanation as it found it.
-fn separate_causes(edit best: Explanation, blamed: Size, prices: Prices) -> List<List<Size>> {
-  pool = search.narrower_than(best, blamed, prices, margin).sorted()
-  before = best.total
-  trial = search.split(edit best, blamed, prices, margin)
-  slack = margin - (before - best.total)
-  var causes = List<List<Size>>()
-  if trial.blamed.size > 1 and slack >= 0 {
-    stand_ins = try_stand_ins(edit best, pool)
-    for cause in trial.blamed {
-      causes.push(
-        stand_ins[cause].filter(other => other.change >= -slack).map(other => other.source)
-      )
+// An alternative, in the explanation's numbers.
+data Swap { replaced: List<Size>, causes: List<List<Size>> }
+
+// Tries several sources in place of blamed ones, as with two failed runs in place of their common
+// culture, or of the two cultures that they shared. Returns the swaps that fit within the margin
+// and cast suspicion on something new. It leaves the explanation as it found it.
+fn near_swaps(edit best: Explanation, stand_ins: Map<Size, List<StandIn>>) -> List<Swap> {
+  suspects = Set.of(stand_ins.values().flat_map(candidates => within(candidates, margin)))
+  prices = Prices.of(best)
+  least = best.total - margin
+  var swaps = List<Swap>(), suspected = copy suspects
+
+  // The blamed sources go first, since a plain split is the easiest to follow.
+  for source in best.reach.sources().sorted_by(source => not best.blamed.has(source)) {
+    trial = if best.blamed.has(source) {
+      search.split(edit best, source, prices, margin)
+    } else {
+      search.regroup(edit best, source, prices, margin)
     }
+
+    is_near = best.total >= least and trial.blamed.all(cause => best.worth(cause) > best.cost)
+    if is_near and trial.blamed.size > 1 and trial.blamed.any(cause => not suspected.has(cause)) {
+      causes = candidates_for(edit best, trial, suspects, prices, best.total - least)
+      for cause in causes { suspected.extend(cause) }
+      swaps.push(Swap { replaced: trial.acquitted.sorted(), causes })
+    }
+
+    best.undo(trial)
   }
 
-  best.undo(trial)
-  causes
+  swaps
+}
+
+// For each source that a trial blamed, returns those that fit in its place to within `slack`,
+// itself included. Other suspects are left out, since they fit without the trial.
+fn candidates_for(
+  edit best: Explanation,
+  trial: Change,
+  suspects: Set<Size>,
+  prices: Prices,
+  slack: Int,
+) -> List<List<Size>> {
+  others = trial.blamed.flat_map(cause => search.competitors(best, cause, prices, slack))
+  pool = Set.of(trial.blamed + others.filter(other => not suspects.has(other)))
+  stand_ins = try_stand_ins(edit best, pool.keys())
+  trial.blamed.sorted().map(cause => within(stand_ins[cause], slack))
+}
+
+fn within(candidates: [StandIn], slack: Int) -> List<Size> {
+  candidates.filter(one => one.change >= -slack).map(one => one.source)
 }
 
 // Divides sources into those that can't be told from the best, and the rest.

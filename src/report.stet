@@ -4,7 +4,7 @@ import unicode/wrapping
 import ./bags { Tally }
 import ./exposure { cells, indented_table }
 import ./farm { Farm, Kind, Source }
-import ./ranking { Outbreak, Ranked }
+import ./ranking { Alternative, Outbreak, Ranked }
 
 const line_width = 100.0
 
@@ -43,7 +43,7 @@ fn outbreak_sections(records: Farm, outbreak: Outbreak, number: Int) -> List<Tex
 
   var all: List<Text> = [heading(records, outbreak, number), ranking_table(records, outbreak)]
   if outbreak.suspects.size > 1 { all.push(tie(records, outbreak.suspects)) }
-  if not outbreak.separate_causes.is_empty() { all.push(separate_causes(records, outbreak)) }
+  all += outbreak.alternatives.map(alternative => separate_causes(records, alternative))
   all + outbreak.suspected().keys().map(source => exposure.describe(records, source))
 }
 
@@ -54,7 +54,9 @@ spec fn tells_of(all: [Text], records: Farm, outbreak: Outbreak) -> Bool {
     if outbreak.has_suspect(source) { all.has(exposure.describe(records, source)) }
   })
     and (outbreak.suspects.size < 2 or all.has(tie(records, outbreak.suspects)))
-    and (outbreak.separate_causes.is_empty() or all.has(separate_causes(records, outbreak)))
+    and every alternative in outbreak.alternatives {
+      all.has(separate_causes(records, alternative))
+    }
 }
 
 // Returns the batches to pull or check.
@@ -216,11 +218,17 @@ fn tie(records: Farm, suspects: [Ranked]) -> Text {
   paragraph("{verdict} Inspecting these would help:") + indented_table(rows, [])
 }
 
-fn separate_causes(records: Farm, outbreak: Outbreak) -> Text {
+fn separate_causes(records: Farm, alternative: Alternative) -> Text {
+  replaced: Text = if alternative.replaced.size == 1 {
+    "one source"
+  } else {
+    labels(records, alternative.replaced)
+  }
+
   causes: List<List<Text>> =
-    outbreak.separate_causes.map(cause => [cause.map(source => records.label(source)).join(" or ")])
+    alternative.causes.map(cause => [cause.map(source => records.label(source)).join(" or ")])
   paragraph(
-    "The records can't tell one source from these {causes.size} separate causes, which together fit nearly as well:"
+    "The records can't tell {replaced} from these {causes.size} separate causes, which together fit nearly as well:"
   ) + indented_table(causes, [])
 }
 

@@ -62,7 +62,7 @@ pub fn split(edit best: Explanation, source: Size, prices: Prices, slack: Int) -
 
 // Returns the affordable sources that expose some of this one's own contaminated batches, but not
 // all.
-pub fn narrower_than(best: Explanation, source: Size, prices: Prices, slack: Int) -> List<Size> {
+fn narrower_than(best: Explanation, source: Size, prices: Prices, slack: Int) -> List<Size> {
   budget = burden(best, source) + slack
   contaminated = best.own_batches(source).filter(batch => best.points[batch] > 0)
   var shared = Map<Size, Int>()
@@ -125,6 +125,16 @@ fn merge(edit best: Explanation, pool: [Size]) -> Change {
   }
 
   change
+}
+
+// Returns the affordable sources that expose a contaminated batch that only this one explains.
+pub fn competitors(best: Explanation, source: Size, prices: Prices, slack: Int) -> List<Size> {
+  budget = burden(best, source) + slack
+  best.own_batches(source)
+    .filter(batch => best.points[batch] > 0)
+    .flat_map(
+      batch => best.reach.sources_of[batch].filter(other => prices.of_blame[other] <= budget)
+    )
 }
 
 // For when no source is worth its cost. Blames the one with the most points, and then any that
