@@ -80,6 +80,14 @@ test "two cultures and two runs that each fit nearly as well as their ancestor a
   expect report.contains("fit nearly as well: culture C1 culture C2")
 }
 
+test "two cultures that fit as well as two runs are leads too" {
+  others = List.filled_by(6, n => shelf("Clean", "R9", n % 2, 10))
+  report = words(crossed_shelves(2, 2) + others)
+  expect report.contains("so these are only leads")
+  expect report.contains("can't tell sterilizer run R1, culture C1 and culture C2 apart")
+  expect report.contains("culture: C1 and C2 bags: B0, B1, B2, B3 and B4 Bags")
+}
+
 test "the list to pull has what each of the tied suspects exposed" {
   shelves = [
     shelf("C", "R", 15, 5),
