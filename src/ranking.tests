@@ -1,6 +1,7 @@
 import ./bags { Tally }
 import ./exhaustive
 import ./samples { Shelf, farm_of, shelf }
+import ./scoring
 import ./tangled { Made, Tangle }
 
 const clean_shelves: List<Shelf> = [shelf("Clean", "R8", 0, 20), shelf("Clean", "R9", 1, 19)]
@@ -281,4 +282,32 @@ test "each source of any set that fits nearly as well as the best is suspected" 
   seeds = List.filled_by(500, seed => seed)
   expect seeds.filter(seed => misses_a_tie(Tangle.crossed(seed).load())) == []
   expect seeds.filter(seed => misses_a_tie(Tangle(seed).load())) == [57]
+}
+
+test "leads are scored on all that they exposed, and each that's close to the best is a suspect" {
+  var compared = 0
+  for seed in 0..500 {
+    var tangle = if seed % 2 == 0 { Tangle(seed) } else { Tangle.crossed(seed) }
+    for edit batch in tangle.made { batch.bags.spoiled = min(batch.bags.spoiled, 2) }
+    records = tangle.load()
+    leads = outbreaks(records).filter(outbreak => outbreak.strength is :weak)
+    if leads.is_empty() { continue }
+    points = Map.of(tangle.sources(), name => {
+      batches = tangle.made.filter(batch => tangle.exposed(name).has(batch.name))
+      (name, batches.sum(batch => scoring.points(batch.bags, scoring.typical_loss_rate())))
+    })
+
+    for lead in leads {
+      for name, score in scores_by_name(records, lead) { expect score == points[name] }
+    }
+
+    suspects = leads.flat_map(lead => lead.suspects.map(one => records.name(one.source)))
+    for name, score in points {
+      if score > 0 and points.all((_, other) => other - score <= 100) { expect suspects.has(name) }
+    }
+
+    compared += 1
+  }
+
+  expect compared > 100
 }
