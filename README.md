@@ -50,7 +50,8 @@ read, and 3 if the output was lost.
 - A source within 100 points of the best is a **suspect** too: the records can't tell them apart.
   A **partial suspect** is one of several separate causes that together fit as closely, in place of
   one outbreak's source or of several, as two cultures can in place of the two runs that they shared.
-- If no source has enough evidence to rule out chance, the best are given as **leads**.
+- If no source has enough evidence to rule out chance, the best are given as **leads**. Each is
+  scored on all that it exposed.
 
 Each suspect's exposed batches are listed, and the report ends with all of them together. For a less
 likely source, use `exposed`. A source that spoils only about a tenth of its bags can pass for

@@ -54,7 +54,12 @@ pub fn outbreaks(records: Farm) -> List<Outbreak> {
   var found = diagnosis.diagnose(records)
   is_weak = found.best.blamed.is_empty()
   if is_weak { found.best = found.leads(records, margin) }
-  stand_ins = try_stand_ins(edit found.best, found.best.reach.sources())
+  stand_ins = if is_weak {
+    stand_ins_for_leads(found.best)
+  } else {
+    try_stand_ins(edit found.best, found.best.reach.sources())
+  }
+
   swaps: List<Swap> = if is_weak { [] } else { near_swaps(edit found.best, stand_ins) }
   var all = List<Outbreak>()
   for blamed, candidates in stand_ins {
@@ -200,6 +205,20 @@ fn try_stand_ins(edit best: Explanation, pool: [Size]) -> Map<Size, List<StandIn
     }
 
     best.undo(trial)
+  }
+
+  stand_ins
+}
+
+// A lead isn't known to be at fault, so it explains nothing away. Each source that competes with
+// one is scored on all that it exposed.
+fn stand_ins_for_leads(leads: Explanation) -> Map<Size, List<StandIn>> {
+  var stand_ins = Map<Size, List<StandIn>>()
+  for source, batches in leads.reach.batches_of {
+    score = batches.sum(batch => leads.points[batch])
+    for lead in leads.rivals_of(source) {
+      stand_ins.get_or_insert(lead, []).push(StandIn { source, change: score - leads.worth(lead) })
+    }
   }
 
   stand_ins

@@ -84,8 +84,10 @@ test "two cultures that fit as well as two runs are leads too" {
   others = List.filled_by(6, n => shelf("Clean", "R9", n % 2, 10))
   report = words(crossed_shelves(2, 2) + others)
   expect report.contains("so these are only leads")
-  expect report.contains("can't tell sterilizer run R1, culture C1 and culture C2 apart")
-  expect report.contains("culture: C1 and C2 bags: B0, B1, B2, B3 and B4 Bags")
+  expect report.contains(
+    "can't tell sterilizer run R1, culture C1, culture C2 and culture Master apart"
+  )
+  expect report.contains("Exposed by culture C1: 4 batches, with 38 bags")
 }
 
 test "the list to pull has what each of the tied suspects exposed" {

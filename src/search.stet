@@ -145,9 +145,7 @@ pub fn leads(reach: Frozen<Reach>, points: [Int], margin: Int) -> Explanation {
   by_gain = reach.sources().sorted_by(source => -gains[source])
   least = max((gains.max() else return leads) - margin, 1)
   for source in by_gain {
-    if leads.gain(source).net() >= least and leads.rivals_of(source).is_empty() {
-      leads.blame(source)
-    }
+    if gains[source] >= least and leads.rivals_of(source).is_empty() { leads.blame(source) }
   }
 
   leads
