@@ -32,6 +32,14 @@ test "a near tie names the bags that would settle it" {
     )
 }
 
+// The five best of them are Master, R1, B0, R2 and R3.
+test "the list of less likely sources doesn't end between two that tie" {
+  shelves = [shelf("C", "R1", 15, 5), shelf("C", "R2", 12, 8), shelf("C", "R3", 12, 8)]
+  report = words(shelves + clean_shelves)
+  expect report.contains("5 sterilizer run R3 less likely")
+  expect report.contains("5 bag batch B2 less likely")
+}
+
 test "a weak lead isn't called an outbreak" {
   report = words([shelf("C", "R1", 1, 0), shelf("C", "R2", 0, 1)])
   expect report.contains("so these are only leads. LEAD 1 (weak evidence, which could be chance)")
