@@ -1,10 +1,11 @@
 // Reads the printed report back as a farmer would, and checks it against the farm's rows.
 import ./bags { Tally }
+import ./ranking
 import ./report
 import ./tangled { Tangle }
 
 // A row of a ranking. `label` is as in "sterilizer run R2", and `name` is its last word.
-data Row { label: Text, name: Text, verdict: Text, score: Text, counts: Text }
+data Row { rank: Text, label: Text, name: Text, verdict: Text, score: Text, counts: Text }
 
 // An outbreak's ranking, and the sections between it and the next outbreak's.
 data Printed { ranking: List<Row>, sections: List<Text> = [] }
@@ -16,9 +17,10 @@ fn cells(line: Str) -> List<Text> {
 fn unwrapped(text: Str) -> Text { text.words().list().join(" ") }
 
 fn read_row(line: Str) -> Row {
-  [_, label, verdict, score, spoiled, healthy, unknown, ..] = cells(line) else panic("a short row")
+  [rank, label, verdict, score, spoiled, healthy, unknown, ..] =
+    cells(line) else panic("a short row")
   name = label.cut_last(' ').1 else panic("a label has a noun and a name")
-  Row { label, name, verdict, score, counts: "{spoiled} {healthy} {unknown}" }
+  Row { rank, label, name, verdict, score, counts: "{spoiled} {healthy} {unknown}" }
 }
 
 fn read_outbreaks(text: Str) -> List<Printed> {
@@ -150,4 +152,30 @@ test "sources with the same inspected bags are suspected together, and the repor
 
   // These farms have to go on reaching the rarer case.
   expect partial_ties > 50
+}
+
+fn check_ranking(printed: Printed, scores: Map<Text, Int>) {
+  shown = printed.ranking.map(row => row.name)
+  for row in printed.ranking {
+    expect row.rank == "{1 + scores.count((_, score) => score > scores[row.name])}"
+  }
+
+  // A partial suspect is shown wherever it ranks. The rest are shown from the top.
+  less_likely = printed.ranking.filter(row => row.verdict == "less likely")
+  for name, score in scores {
+    if shown.has(name) { continue }
+    expect less_likely.size >= 5
+    expect less_likely.all(row => scores[row.name] > score)
+  }
+}
+
+test "a ranking has true ranks, and the five best other sources with all that tie with them" {
+  for seed in 0..300 {
+    records = (if seed % 2 == 0 { Tangle(seed) } else { Tangle.crossed(seed) }).load()
+    printed = read_outbreaks(report.trace(records))
+    for at, outbreak in ranking.outbreaks(records) {
+      ranked = outbreak.suspects + outbreak.less_likely
+      check_ranking(printed[at], Map.of(ranked, one => (records.name(one.source), one.score)))
+    }
+  }
 }
