@@ -8,9 +8,9 @@
   were made from it afterwards.
 - **Should mold seen on a dish or in grain count as evidence?** The spec speaks only of bags, so an
   inspection of anything else is refused.
-- **Should the report also point out ties among the less likely sources?** Today it only does so for
-  suspects and partial suspects. Less likely sources with the same score share a rank, and the cut
-  after five of them can fall inside a tie.
+- **Should the report also spell out ties among the less likely sources?** Today those with the same
+  score share a rank, and are shown or left out together. Only suspects and partial suspects get a
+  paragraph on their tie.
 
 ## Rules that must always hold
 1. An exposure list has everything downstream of its source, including bags seeded from grain that
@@ -41,6 +41,7 @@
   isn't already suspected.
 - Where outbreaks have more than 500 inspected batches between them, each is tried against single
   sources and one set of narrower ones, but they aren't regrouped together.
-- A ranking shows every suspect and partial suspect, and the five best of the other sources.
+- A ranking has the sources that exposed any of its outbreak's contaminated batches. It shows the
+  suspects and partial suspects among them, the five best of the others, and any that tie with those.
 - The report warns if more than 1 in 10 of the inspected bags that no suspect exposed are spoiled,
   or if none of those were inspected.

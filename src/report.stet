@@ -8,7 +8,8 @@ import ./ranking { Alternative, Outbreak, Ranked }
 
 const line_width = 100.0
 
-// Every suspect is shown, and then this many of the sources that rank below them.
+// Every suspect and partial suspect is shown, and this many of the others, with any that tie with
+// the last.
 const less_likely_shown = 5
 
 // How many batches with unexplained spoiled bags are named.
@@ -135,12 +136,10 @@ fn heading(records: Farm, outbreak: Outbreak, number: Int) -> Text {
 
 fn ranking_table(records: Farm, outbreak: Outbreak) -> Text {
   suspected = outbreak.suspected()
-  var shown = outbreak.suspects
-  for at, other in outbreak.less_likely {
-    if at < less_likely_shown or suspected.has(other.source) { shown.push(other) }
-  }
-
-  leader = Set.of(records.exposed_by(shown[0].source))
+  ranked = outbreak.suspects + outbreak.less_likely
+  others = outbreak.less_likely.filter(other => not suspected.has(other.source))
+  cutoff = others.first_items(less_likely_shown).last()?.score
+  leader = Set.of(records.exposed_by(ranked[0].source))
   var rows: List<List<Text>> = [
     [
       "Rank",
@@ -155,8 +154,9 @@ fn ranking_table(records: Farm, outbreak: Outbreak) -> Text {
   ]
 
   var rank = 1
-  for at, Ranked { source, score } in shown {
-    if at > 0 and score < shown[at - 1].score { rank = at + 1 }
+  for at, Ranked { source, score } in ranked {
+    if at > 0 and score < ranked[at - 1].score { rank = at + 1 }
+    if cutoff is some(least) and score < least and not suspected.has(source) { continue }
     exposed = records.exposed_by(source)
     verdict = if at < outbreak.suspects.size {
       "suspect"

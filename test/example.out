@@ -10,6 +10,7 @@ OUTBREAK 1 (strong evidence): 22 spoiled bags in B4 and B5
      4  bag batch B4       less likely   1938       13        7        0  misses 9 spoiled, 6 healthy
      6  sterilizer run R4  less likely   1707       13       37        0  adds 30 healthy; misses 9 spoiled, 6 healthy
      7  grain G4           less likely   1284        9        6        5  misses 13 spoiled, 7 healthy
+     7  bag batch B5       less likely   1284        9        6        5  misses 13 spoiled, 7 healthy
 
 The records can't tell sterilizer run R2 and culture Oyster-3 apart: they exposed exactly the same
 inspected bags. Inspecting these would help:
