@@ -32,3 +32,11 @@ test "missing links get one warning of each kind" {
     "no sterilizer run is recorded for G0, G1, G2, G3, G4 and 2 more",
   ]
 }
+
+test "grain that the farm sterilized and then used, with no parent, gets a warning" {
+  expect warnings(
+    ["2026-03-01,,C,culture,", "2026-03-02,,G,grain,", "2026-03-20,G,B,bags,5"],
+    ["2026-03-01,R1,G", "2026-03-19,R2,B"],
+    [],
+  ) == ["nothing is recorded as seeding G"]
+}
