@@ -40,3 +40,30 @@ test "grain that the farm sterilized and then used, with no parent, gets a warni
     [],
   ) == ["nothing is recorded as seeding G"]
 }
+
+test "leaving out any one link between a bag and its culture or runs gets a warning" {
+  transfers: List<Text> = [
+    "2026-03-01,,C,culture,", "2026-03-02,C,G1,grain,", "2026-03-09,G1,G2,grain,",
+    "2026-03-20,G2,B,bags,5",
+  ]
+  runs: List<Text> = ["2026-03-01,R1,G1", "2026-03-08,R2,G2", "2026-03-19,R3,B"]
+  expect warnings([transfers.join("\n")], [runs.join("\n")], []).is_empty()
+  for parent in ["C", "G1", "G2"] {
+    unlinked = transfers.map(row => {
+      var cells = row.split(',').map(cell => "{cell}")
+      if cells[1] == parent { cells[1] = "" }
+      cells.join(",")
+    })
+
+    expect warnings([unlinked.join("\n")], [runs.join("\n")], []).size == 1
+  }
+
+  for left_out in runs {
+    others = runs.filter(row => row != left_out)
+    expect warnings([transfers.join("\n")], [others.join("\n")], []).size == 1
+  }
+}
+
+test "sterilized grain that's still waiting to be seeded is fine" {
+  expect warnings(["2026-03-02,,G,grain,"], ["2026-03-01,R,G"], []).is_empty()
+}
