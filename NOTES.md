@@ -30,6 +30,8 @@
 - Dates pick the latest inspection, order the lists and raise warnings. They don't limit exposure.
 - Two inspections of one batch on one day have to agree, and its spoiled count can't go down.
 - All rows for one batch have to agree on its kind and count, and all rows for one run on its date.
+- A missing parent gets a warning for bags, and for grain that went through a run and then seeded
+  something. Other grain and cultures are taken to be bought in, or not yet seeded.
 - If a run and a batch share a name, `exposed` lists both.
 - Files have to be UTF-8. Commas, semicolons, tabs or bars can separate their cells.
 - Two stray quotes, such as ditto marks, would hide the rows between them in one cell. So a cell of

@@ -46,13 +46,17 @@ fn odd_dates(parsed: Rows, histories: Histories) -> List<Problem> {
 
 fn gaps(parsed: Rows, histories: Histories) -> List<Text> {
   sterilized = Set.of(parsed.sterilizations.map(row => name_key(row.batch)))
+  parents = Set.of(parsed.transfers.filter_map(row => row.parent.map(name => name_key(name))))
   var no_parent = List<Text>(), no_run = List<Text>()
   for key, history in histories {
     Transfer { batch, kind, .. } = history[0]
     has_parent = history.any(transfer => transfer.parent is not none)
-    if kind is :bags and not has_parent { no_parent.push(batch) }
 
-    // Grain with no parent was bought in, so it needn't have been through one of the farm's runs.
+    // Grain that the farm sterilized has nothing to pass on until something seeds it.
+    needs_parent = kind is :bags or (kind is :grain and sterilized.has(key) and parents.has(key))
+    if needs_parent and not has_parent { no_parent.push(batch) }
+
+    // Other grain with no parent may be bought in, and needn't have been through one of the runs.
     if kind is not :culture and has_parent and not sterilized.has(key) { no_run.push(batch) }
   }
 
