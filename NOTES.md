@@ -4,8 +4,22 @@
 - **Should a broken record stop the report?** Today it does. Skipping one transfer could leave bags
   off an exposure list, so every problem is listed and nothing is traced until they're mended.
 - **Can a culture go bad partway through its life?** Today a source is suspected as a whole, so its
-  healthy early bags count against it. If it did go bad late, the blame may fall on the batches that
-  were made from it afterwards.
+  healthy early bags count against it. After eight healthy batches, three spoiled ones in a row are
+  reported as three outbreaks, and neither the culture nor its next batch is listed to be pulled.
+  The alternative is to also try each culture from a given date on.
+- **Should a source that's hidden by another outbreak be listed to be checked?** If a run's only
+  inspected batch is spoiled, but came from a blamed culture, the run is less likely, and its
+  uninspected bags aren't listed. Listing them would be safer, and would make the list much longer.
+- **Should mild losses beside an outbreak give leads?** Today leads are only given if there's no
+  outbreak. A second source that spoils a tenth of its bags can show only in the report's last lines.
+- **Should every cell of several lines be refused?** Today a note may have several lines, so quotes
+  among a note's words can still hide a row in rare cases (README.md says which). Refusing them all
+  would rule that out, and would turn away some sound spreadsheets.
+- **Should each row have to fill every column?** Today it may leave off its last cells. So in a file
+  with a notes column, `1,200,5` typed for 1,200 healthy and 5 spoiled is read as 1 healthy, 200
+  spoiled and a note.
+- **Should the bags that would settle a tie leave out those of another outbreak?** Today they're
+  listed, though inspecting them seldom helps, as the other outbreak explains what's found.
 - **Should mold seen on a dish or in grain count as evidence?** The spec speaks only of bags, so an
   inspection of anything else is refused.
 - **Should the report also spell out ties among the less likely sources?** Today those with the same
@@ -33,12 +47,15 @@
 - A missing parent gets a warning for bags, and for grain that went through a run and then seeded
   something. Other grain and cultures are taken to be bought in, or not yet seeded.
 - If a run and a batch share a name, `exposed` lists both.
+- A file that's a link to somewhere outside the folder can't be read.
 - Files have to be UTF-8. Commas, semicolons, tabs or bars can separate their cells.
 - Two stray quotes, such as ditto marks, would hide the rows between them in one cell. So a cell of
   several lines is refused if it begins and ends with a separator or a line break, or if it has two
   separators, and either they have no space after them or a date stands alone like a row's.
 - Ordinary losses are estimated from the bags that no blamed source exposed, up to 1 in 3. Leads are
   weighed against 1 in 50.
+- An outbreak's heading counts only the spoiled bags that no other outbreak explains, so the
+  headings can add up to fewer than the summary. The exposure lists have them all.
 - Separate causes are listed under each outbreak whose source they'd replace, and only if one of them
   isn't already suspected.
 - Where outbreaks have more than 500 inspected batches between them, each is tried against single
@@ -46,4 +63,4 @@
 - A ranking has the sources that exposed any of its outbreak's contaminated batches. It shows the
   suspects and partial suspects among them, the five best of the others, and any that tie with those.
 - The report warns if more than 1 in 10 of the inspected bags that no suspect exposed are spoiled,
-  or if none of those were inspected.
+  and at least two are, or if none of those were inspected.

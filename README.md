@@ -81,7 +81,7 @@ Proved:
 - **Ties.** Of the sources that were scored for an outbreak, the suspects are exactly those within
   100 points of the best. Any source on the farm that exposed the same inspected batches as a suspect
   is a suspect too, with the same score. If it matches a partial suspect, it's a candidate for the
-  same cause.
+  same cause. The proofs don't say that any outbreak is found, or that every close source is scored.
 - **The report** has an exposure section for every suspect and partial suspect, and a section on the
   tie wherever there are several suspects or separate causes. The rows for an exposure table name
   each exposed batch once. The batches for TO PULL OR CHECK are exactly those that the suspects and
@@ -104,4 +104,5 @@ Only tested:
   Ditto marks are tried in every pair of cells. Quotes that are part of a note's words can still hide
   a row, if they're in different columns or the row has both a broken date and spaces between cells.
 - The warnings and the exit codes.
-- Size. A farm of 62,000 batches and 2 million bags takes 1 to 12 seconds.
+- Size. A farm of 62,000 batches and 2 million bags takes 1 to 15 seconds, or up to a minute if it
+  has many thousands of outbreaks. slow/outbreaks.sh tries those.
