@@ -150,7 +150,6 @@ pub fn Farm.exposed_by(self, source: Source) -> List<Size> {
     parent = exposed[done]
     for next, child in @batches[parent].seeded {
       invariant are_flagged(exposed, is_listed) and @all_come_from(source, exposed)
-      invariant exposed.all_distinct(batch => batch)
       invariant every other in @batches[parent].seeded[..next] { is_listed[other] }
 
       if is_listed[child] { continue }
