@@ -1,0 +1,60 @@
+// Runs the real main on a farm with two outbreaks. R3 spoiled B1 and B2, and either R2 or Oyster
+// spoiled B5 and B6.
+import server/scenarios { CommandResult, run_command }
+import ./main
+import ./rows { Texts }
+
+const transfers: Str = embed "../test/two_outbreaks/transfers.csv"
+const runs: Str = embed "../test/two_outbreaks/runs.csv"
+const inspections: Str = embed "../test/two_outbreaks/inspections.csv"
+const plain_report: Str = embed "../test/two_outbreaks/plain.out"
+
+fn check(command: Str, files: Texts, expected: CommandResult) {
+  scenarios.run(
+    main.main,
+    autostart: false,
+    files: [
+      ("farm/transfers.csv", files.transfers.bytes),
+      ("farm/runs.csv", files.runs.bytes),
+      ("farm/inspections.csv", files.inspections.bytes),
+    ],
+    () => { expect run_command(command) == expected },
+  )
+}
+
+fn line_break_at(place: Str) -> CommandResult {
+  stderr = """
+    {place}: a quoted cell holds a line break; keep each row on one line
+    moldtrace: nothing was traced, because the records have 1 problem
+
+    """
+  CommandResult { exit_code: 1, stderr }
+}
+
+test "quotes in two notes can't hide a row of spoiled bags" with scenarios {
+  joined = """
+    date,batch,healthy,spoiled,notes
+    2026-04-01,B4,20,0,"fine
+    1/4/2026, B5, 3, 9, patch of 2"
+
+    """
+  files = Texts { transfers, runs, inspections: joined }
+  check(each("trace farm", "exposed farm R2"), files, line_break_at("inspections.csv:2"))
+}
+
+test "a note of two lines is refused" with scenarios {
+  noted = transfers
+    .replace("count\n", "count,notes\n")
+    .replace("Lion,culture,", "Lion,culture,,\"bought in\nslow to start\"")
+    .replace("\n", "\r\n")
+  files = Texts { transfers: noted, runs, inspections }
+  check(each("trace farm", "exposed farm R2"), files, line_break_at("transfers.csv:3"))
+}
+
+test "a quoted note on one line can have commas, a date and a quote" with scenarios {
+  noted = inspections
+    .replace("spoiled\n", "spoiled,notes\n")
+    .replace("B1,4,16", `B1,4,16,"green,wet,2026-03-20, patch of 2"""`)
+  files = Texts { transfers, runs, inspections: noted }
+  check("trace farm", files, CommandResult { stdout: plain_report })
+}
