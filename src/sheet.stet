@@ -41,12 +41,18 @@ pub fn read<T: Owned>(
   sheet
 }
 
-// Whether the text is valid CSV with a header and this many more rows, not counting blank ones.
+// Whether the text is valid CSV with a header and this many more rows, not counting blank ones, and
+// no row runs on to a second line.
 pub spec fn has_rows(text: Str, count: Int) -> Bool {
   is_csv(text)
     and if csv.rows(text, csv.guess_separator(text)) returns table {
       table.count(cells => not is_blank(cells)) == count + 1
+        and every cells in table { is_one_line(cells) }
     }
+}
+
+spec fn is_one_line(cells: [Text]) -> Bool {
+  every cell in cells { not cell.has('\n') and not cell.has('\r') }
 }
 
 spec fn is_csv(text: Str) -> Bool {

@@ -124,6 +124,41 @@ test "a quote that one note opens and a later one closes loses no row in silence
   }
 }
 
+// The pieces that decide where a file's cells and rows end.
+table Piece     | text: Str {
+  word          | "wet"
+  space         | " "
+  comma         | ","
+  quote         | "\""
+  opening_quote | ",\""
+  closing_quote | "\"\n"
+  lf            | "\n"
+  crlf          | "\r\n"
+  cr            | "\r"
+}
+
+// Tries the text with every way of adding up to this many pieces. Any row is taken as a record, so
+// that a bad cell can't be what gets the file refused.
+fn check_no_line_is_hidden(text: Str, more_pieces: Int) {
+  sheet = read(:runs, text, ["run"], row => row.line)
+  if sheet.problems.is_empty() {
+    var filled = List<Int>()
+    for at, line in text.replace("\r\n", "\n").replace("\r", "\n").lines() {
+      is_empty = line.replace(" ", "").split(',').all(cell => cell is "" | `""`)
+      if at > 0 and not is_empty { filled.push(at + 1) }
+    }
+
+    expect (text, sheet.records) == (text, filled)
+  }
+
+  if more_pieces == 0 { return }
+  for piece in Piece.all { check_no_line_is_hidden(text + piece.text, more_pieces - 1) }
+}
+
+test "if a file is accepted, each line that isn't blank is a record of its own" {
+  check_no_line_is_hidden("run,a,b,c{each("", "\n", "\nR1")}", 5)
+}
+
 test "a note can have several lines, with commas or a date" {
   note = each("wet,\ngreen, and sour, too", "moved on\n2026-03-02, by Ann")
   expect read_all("date,batch,healthy,notes\n2026-03-01,B1,3,\"{note}\"\n2026-03-01,B2,3\n")
