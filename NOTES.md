@@ -12,9 +12,6 @@
   uninspected bags aren't listed. Listing them would be safer, and would make the list much longer.
 - **Should mild losses beside an outbreak give leads?** Today leads are only given if there's no
   outbreak. A second source that spoils a tenth of its bags can show only in the report's last lines.
-- **Should every cell of several lines be refused?** Today a note may have several lines, so quotes
-  among a note's words can still hide a row in rare cases (README.md says which). Refusing them all
-  would rule that out, and would turn away some sound spreadsheets.
 - **Should each row have to fill every column?** Today it may leave off its last cells. So in a file
   with a notes column, `1,200,5` typed for 1,200 healthy and 5 spoiled is read as 1 healthy, 200
   spoiled and a note.
@@ -49,9 +46,8 @@
 - If a run and a batch share a name, `exposed` lists both.
 - A file that's a link to somewhere outside the folder can't be read.
 - Files have to be UTF-8. Commas, semicolons, tabs or bars can separate their cells.
-- Two stray quotes, such as ditto marks, would hide the rows between them in one cell. So a cell of
-  several lines is refused if it begins and ends with a separator or a line break, or if it has two
-  separators, and either they have no space after them or a date stands alone like a row's.
+- A line break in a quoted cell is an LF, a CR LF or a CR alone, and is refused even if the row has
+  nothing else. Each such row is reported, as far as the file is valid CSV and its header is sound.
 - Ordinary losses are estimated from the bags that no blamed source exposed, up to 1 in 3. Leads are
   weighed against 1 in 50.
 - An outbreak's heading counts only the spoiled bags that no other outbreak explains, so the

@@ -32,6 +32,9 @@ columns, such as notes, are ignored.
 | runs.csv | `date,run,batch` | The batch went through this sterilizer run. Each run needs a name of its own. |
 | inspections.csv | `date,batch,healthy,spoiled` | How a batch of bags stood that day. `spoiled` is a running total, which includes bags that were thrown out. The latest row stands, and the bags that it doesn't count are unknown. |
 
+**Keep each row on one line.** A cell that holds a line break is a broken record, in any column and
+in the header too, since a note of two lines can't be told from a row that stray quotes have hidden.
+
 **Broken records stop the trace,** since skipping one could leave bags off a list. They're reported
 by file and line: bad cells first, and once those are mended, unknown names, lineages that loop and
 counts that can't be right. Dates in an impossible order, and batches with no recorded run or parent,
@@ -100,9 +103,6 @@ Only tested:
   the best on all of 1,000 made-up farms, and in 496 of 500 cases where sources overlap at random.
 - The search for separate causes that fit nearly as well. Against trying every set, it left a source
   unsuspected on 1 of those 1,000 farms.
-- Spotting a row that two stray quotes have hidden in another row's cell, which is still valid CSV.
-  Ditto marks are tried in every pair of cells. Quotes that are part of a note's words can still hide
-  a row, if they're in different columns or the row has both a broken date and spaces between cells.
 - The warnings and the exit codes.
 - Size. A farm of 62,000 batches and 2 million bags takes 1 to 15 seconds, or up to a minute if it
   has many thousands of outbreaks. slow/outbreaks.sh tries those.

@@ -3,9 +3,6 @@ import csv
 import time
 import unicode
 
-// A row of runs.csv, the narrowest file, has this many cells.
-const min_row_cells = 3
-
 // How the csv library says that a row may have any number of cells.
 const no_cell_limit = 1 << 56
 
@@ -110,8 +107,14 @@ fn split_lines(file: File, text: Str) -> Lines {
     invariant lines.map(line => line.cells) == seen.filter(cells => not is_blank(cells))
 
     has_row = reader.next() catch e {
-      message = "{e.kind.message()}"
-      return Lines { lines, stray_quote: Problem { file, line: e.line, message } }
+      // If the row went wrong below its first line, a line break in a cell came before that.
+      stray_quote = if e.line > reader.line {
+        line_break_problem(file, reader.line)
+      } else {
+        Problem { file, line: e.line, message: "{e.kind.message()}" }
+      }
+
+      return Lines { lines, stray_quote }
     }
 
     if not has_row {
@@ -121,45 +124,26 @@ fn split_lines(file: File, text: Str) -> Lines {
     }
 
     spec seen = seen + [reader.row]
-    if reader.row.any(cell => hides_a_row(cell, separator)) {
-      message = "a quote joins this row to a later one"
-      return Lines { lines, stray_quote: Problem { file, line: reader.line, message } }
-    }
-
     if not is_blank(reader.row) { lines.push(Line { number: reader.line, cells: reader.row }) }
   }
 }
 
-fn is_blank(cells: [Text]) -> Bool { cells.all(cell => unicode.trim(cell).is_empty()) }
-
-// Two stray quotes are valid CSV for one cell that holds all that's between them. A note can have
-// several lines too, so this looks for what a note is unlikely to have.
-fn hides_a_row(cell: Str, separator: csv.Separator) -> Bool {
-  cell.has('\n') and (is_between_dittos(cell, separator) or looks_like_cells(cell, separator))
+fn is_blank(cells: [Text]) -> Bool {
+  cells.all(cell => unicode.trim(cell).is_empty()) and not has_line_break(cells)
 }
 
-// A ditto mark is alone in its cell, so the text after it begins with that cell's end, and the text
-// before it ends with that cell's start.
-fn is_between_dittos(cell: Str, separator: csv.Separator) -> Bool {
-  inside = cell.trim_chars(" ")
-  [inside.get(0), inside.get(inside.size - 1)].all(
-    edge => edge is some(byte) and (byte == separator or byte is '\r' | '\n')
-  )
-}
+// Two stray quotes are valid CSV for one cell that holds all the rows between them. That can't be
+// told from a note of several lines, so both are refused.
+fn has_line_break(cells: [Text]) -> Bool { cells.any(cell => cell.has('\n') or cell.has('\r')) }
 
-// In a sentence, a comma has a space or the line's end after it, and a date doesn't stand alone.
-fn looks_like_cells(cell: Str, separator: csv.Separator) -> Bool {
-  pieces = cell.split(separator).list()
-  if pieces.size < min_row_cells { return false }
-  unspaced = pieces[1..].count(piece => piece.get(0) is not some(' ' | '\r' | '\n'))
-  unspaced >= min_row_cells - 1 or cell.lines().any(line => {
-    line.split(separator).any(piece => time.Date.parse(unicode.trim(piece)) is not none)
-  })
+fn line_break_problem(file: File, line: Int) -> Problem {
+  Problem { file, line, message: "a quoted cell holds a line break; keep each row on one line" }
 }
 
 fn read_header(file: File, lines: [Line], columns: [Str]) -> List<Text> {
   message = "the first row has to name each of these columns once: {columns.join(", ")}"
   first = lines.first() else fail Problem { file, line: 1, message }
+  if has_line_break(first.cells) { fail line_break_problem(file, first.number) }
   header = first.cells.map(cell => unicode.name_key(cell))
   if not columns.all(column => header.count(name => name == column) == 1) {
     fail Problem { file, line: first.number, message }
@@ -169,6 +153,7 @@ fn read_header(file: File, lines: [Line], columns: [Str]) -> List<Text> {
 }
 
 fn make_row(file: File, line: Line, header: [Text]) -> Row {
+  if has_line_break(line.cells) { fail line_break_problem(file, line.number) }
   var row = Row { file, line: line.number, cells: Map() }
   for at, cell in line.cells {
     value = unicode.trim(cell)

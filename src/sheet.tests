@@ -7,6 +7,10 @@ fn read_all(text: Str) -> List<Text> {
   sheet.records + sheet.problems.map(problem => problem.describe())
 }
 
+fn line_break_on(line: Int) -> Text {
+  "inspections.csv:{line}: a quoted cell holds a line break; keep each row on one line"
+}
+
 test "columns are found by name, in any order and case, and others are ignored" {
   expect read_all("Healthy, Batch ,notes,DATE\n3, B 1 ,\"wet, green\",2026-03-01\n")
     == ["2 2026-03-01 B 1 3"]
@@ -54,13 +58,13 @@ test "ditto marks that join two rows are reported, whichever column has them" {
     "notes,date,batch,healthy\n\",2026-03-01,B1,3\n\",2026-03-01,B2,3\n",
     "date;notes;batch;healthy\r\n2026-03-01;\";B1;3\r\n2026-03-01;\";B2;3\r\n",
   )
-  expect read_all(text) == ["inspections.csv:2: a quote joins this row to a later one"]
+  expect read_all(text) == [line_break_on(2)]
 }
 
 test "ditto marks are reported even if the row that they hide has a broken date" {
   date = each("1/3/2026", "")
   expect read_all("date,batch,healthy,notes\n2026-03-01,B1,3,\"\n{date},B2,3,\"\n")
-    == ["inspections.csv:2: a quote joins this row to a later one"]
+    == [line_break_on(2)]
 }
 
 // The three columns that are read, in every order, with the others before, among or after them.
@@ -159,10 +163,36 @@ test "if a file is accepted, each line that isn't blank is a record of its own" 
   check_no_line_is_hidden("run,a,b,c{each("", "\n", "\nR1")}", 5)
 }
 
-test "a note can have several lines, with commas or a date" {
+test "each note of several lines is reported where its row starts, and later rows are still read" {
   note = each("wet,\ngreen, and sour, too", "moved on\n2026-03-02, by Ann")
-  expect read_all("date,batch,healthy,notes\n2026-03-01,B1,3,\"{note}\"\n2026-03-01,B2,3\n")
-    == ["2 2026-03-01 B1 3", "4 2026-03-01 B2 3"]
+  row = "2026-03-01,B1,3,\"{note}\"\n"
+  expect read_all("date,batch,healthy,notes\n{row}2026-03-01,B2,3\n\n{row}")
+    == ["4 2026-03-01 B2 3", line_break_on(2), line_break_on(6)]
+}
+
+test "a line break is refused in any cell, even in the header or in a row that has nothing else" {
+  separator = each(",", ";", "\t", "|")
+  line_break = each("\n", "\r\n", "\r")
+  (row, column) = (each(0..3), each(0..4))
+  var table: List<List<Text>> = [
+    ["date", "batch", "healthy", "notes"],
+    ["2026-03-01", "B1", "3", "wet"],
+    ["", "", "", ""],
+  ]
+  table[row][column] = "\"{table[row][column]}{line_break}\""
+  lines = read_all(table.map(cells => cells.join(separator)).join("\n"))
+  expect lines.filter(line => line.starts_with("inspections.csv:")) == [line_break_on(row + 1)]
+}
+
+test "a row of several lines is reported where it starts, even if a later line isn't valid CSV" {
+  rest = each(`patch of 2" wide`, `2026-03-01,B2,3,"green"`, `ok",2" wide`, `ok","wide`)
+  expect read_all("date,batch,healthy,notes\n\n2026-03-01,B1,3,\"fine\n{rest}\n")
+    == [line_break_on(3)]
+}
+
+test "a stray quote in a row of one line isn't called a line break" {
+  expect read_all("date,batch,healthy,notes\n\n2026-03-01,B1,3,2\" wide\n")
+    == ["inspections.csv:3: an unquoted cell contains a quote"]
 }
 
 test "a name can't hold a terminal's control codes" {
