@@ -8,6 +8,7 @@ const transfers: Str = embed "../test/two_outbreaks/transfers.csv"
 const runs: Str = embed "../test/two_outbreaks/runs.csv"
 const inspections: Str = embed "../test/two_outbreaks/inspections.csv"
 const plain_report: Str = embed "../test/two_outbreaks/plain.out"
+const shared_batch_report: Str = embed "../test/two_outbreaks/shared_batch.out"
 
 fn check(command: Str, files: Texts, expected: CommandResult) {
   scenarios.run(
@@ -57,4 +58,14 @@ test "a quoted note on one line can have commas, a date and a quote" with scenar
     .replace("B1,4,16", `B1,4,16,"green,wet,2026-03-20, patch of 2"""`)
   files = Texts { transfers, runs, inspections: noted }
   check("trace farm", files, CommandResult { stdout: plain_report })
+}
+
+test "the spoiled bags of a batch that both outbreaks exposed are counted" with scenarios {
+  files = Texts {
+    transfers: transfers + "2026-03-02,G3,B9,bags,20\n",
+    runs: runs + "2026-03-01,R3,B9\n",
+    inspections: inspections + "2026-03-23,B9,1,19\n",
+  }
+
+  check("trace farm", files, CommandResult { stdout: shared_batch_report })
 }
