@@ -103,6 +103,49 @@ test "every spoiled bag is in the summary, and is either to be pulled or counted
   }
 }
 
+// Farms of both shapes, half of them with so few spoiled bags that they often have only leads.
+fn varied_farm(seed: Int) -> Tangle {
+  var tangle = if seed % 2 == 0 { Tangle(seed) } else { Tangle.crossed(seed) }
+  if seed % 4 >= 2 {
+    for edit batch in tangle.made { batch.bags.spoiled = min(batch.bags.spoiled, 2) }
+  }
+
+  tangle
+}
+
+// Returns the words after a paragraph's first colon, without their punctuation.
+fn words_after_colon(paragraph: Str) -> List<Text> {
+  rest = paragraph.cut(':').1 else panic("the paragraph has no colon")
+  rest.replace(",", "").replace(".", "").words().map(word => "{word}")
+}
+
+fn spoiled_count(paragraph: Str) -> Int {
+  words_after_colon(paragraph)[0].to_int() else panic("the paragraph has no count")
+}
+
+test "each spoiled bag is counted exactly once below the summary" {
+  for seed in 0..1000 {
+    tangle = varied_farm(seed)
+    text = report.trace(tangle.load())
+    spoiled = tangle.made.filter(batch => batch.bags.spoiled > 0).map(batch => batch.name)
+    var counted = List<Text>()
+    for section in text.split_text("\n\n") {
+      batches = if ["OUTBREAK", "LEAD", "Other spoiled"].any(start => section.starts_with(start)) {
+        words_after_colon(section).filter(word => tangle.made.any(batch => batch.name == word))
+      } else if section.starts_with("Bags that no suspect exposed") {
+        spoiled.filter(name => not names_to_pull(text).has(name))
+      } else {
+        continue
+      }
+
+      expect spoiled_count(section) == tangle.bags_in(Set.of(batches)).spoiled
+      counted += batches
+    }
+
+    expect counted.sorted() == spoiled.sorted()
+  }
+}
+
 fn check_tie(tangle: Tangle, outbreak: Printed) {
   suspects = outbreak.ranking.filter(row => row.verdict == "suspect")
   notice = outbreak.sections.first_where(section => unwrapped(section).contains(" apart: "))
