@@ -32,6 +32,10 @@
    ancestor.
 5. When the records can't tell two sources apart, the report names both and says so.
 6. A broken record is never skipped in silence.
+7. If the records are accepted, every line after the header that isn't blank was read as a record of
+   its own. A line of empty cells is blank.
+8. Each spoiled bag is counted exactly once: in one heading, among the other spoiled bags that a
+   suspect exposed, or among the bags that no suspect exposed.
 
 ## Other rules
 - A batch that was split over two runs counts as wholly exposed to both.
@@ -50,8 +54,6 @@
   nothing else. Each such row is reported, as far as the file is valid CSV and its header is sound.
 - Ordinary losses are estimated from the bags that no blamed source exposed, up to 1 in 3. Leads are
   weighed against 1 in 50.
-- An outbreak's heading counts only the spoiled bags that no other outbreak explains, so the
-  headings can add up to fewer than the summary. The exposure lists have them all.
 - Separate causes are listed under each outbreak whose source they'd replace, and only if one of them
   isn't already suspected.
 - Where outbreaks have more than 500 inspected batches between them, each is tried against single

@@ -60,6 +60,11 @@ Each suspect's exposed batches are listed, and the report ends with all of them 
 likely source, use `exposed`. A source that spoils only about a tenth of its bags can pass for
 ordinary losses, and one whose inspected bags all lie within another outbreak is hidden by it.
 
+Each spoiled bag is counted once below the summary. A heading counts those that only its outbreak or
+lead explains. "Other spoiled bags that a suspect exposed" has the rest of those under TO PULL OR
+CHECK, such as in a batch that two outbreaks share. The last paragraph has those that no suspect
+exposed.
+
 ## What's proved, and what's tested
 The proofs follow a record from its file to the report. They cover the runs that finish.
 
@@ -103,6 +108,7 @@ Only tested:
   the best on all of 1,000 made-up farms, and in 496 of 500 cases where sources overlap at random.
 - The search for separate causes that fit nearly as well. Against trying every set, it left a source
   unsuspected on 1 of those 1,000 farms.
+- That each spoiled bag is counted exactly once, in the reports of 1,000 made-up farms.
 - The warnings and the exit codes.
 - Size. A farm of 62,000 batches and 2 million bags takes 1 to 15 seconds, or up to a minute if it
   has many thousands of outbreaks. slow/outbreaks.sh tries those.

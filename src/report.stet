@@ -35,6 +35,8 @@ fn sections(records: Farm, outbreaks: [Outbreak]) -> List<Text> {
 
   to_pull = at_risk(records, outbreaks)
   if not to_pull.is_empty() { all.push(at_risk_list(records, to_pull)) }
+  left_over = in_no_heading(records, outbreaks, to_pull)
+  if not left_over.is_empty() { all.push(other_spoiled(records, left_over)) }
   if records.tally().spoiled > 0 { all.push(elsewhere(records, to_pull)) }
   all
 }
@@ -265,6 +267,18 @@ fn by_kind(records: Farm, batches: Set<Size>) -> List<(Kind, List<Size>)> {
   }
 
   groups
+}
+
+// Returns the batches to pull whose spoiled bags no heading counts, such as those that two
+// outbreaks share.
+fn in_no_heading(records: Farm, outbreaks: [Outbreak], to_pull: Set<Size>) -> List<Size> {
+  counted = Set.of(outbreaks.flat_map(outbreak => outbreak.spoiled_batches))
+  to_pull.difference(counted).keys().filter(at => records.batches[at].tally.spoiled > 0).sorted()
+}
+
+fn other_spoiled(records: Farm, batches: [Size]) -> Text {
+  spoiled = records.tally_of(batches).spoiled.with_commas()
+  paragraph("Other spoiled bags that a suspect exposed: {spoiled} in {names(records, batches)}.")
 }
 
 // Accounts for the bags that no suspect exposed, which are what the suspects were compared with.

@@ -149,3 +149,21 @@ test "only the worst of many unexplained batches are named" {
   expect words(shelves).contains("The spoiled ones are in B11 (2), B0 (1), ")
   expect words(shelves).ends_with(" and 2 other batches.")
 }
+
+// The last twelve batches came from the bad culture and went through the failed run.
+test "all the batches that two outbreaks share are named, in order and wrapped" {
+  own = [
+    shelf("C", "R1", 15, 5),
+    shelf("C", "R2", 15, 5),
+    shelf("D", "R", 15, 5),
+    shelf("E", "R", 15, 5),
+  ]
+  both = List.filled_by(12, n => shelf("C", "R", 90 + n, 5))
+  expected = """
+    Other spoiled bags that a suspect exposed: 1,146 in B10, B11, B12, B13, B14, B15, B16, B17, B18,
+    B19, B8 and B9.
+
+    Bags that no suspect exposed:
+    """
+  expect trace(farm_of(own + clean_shelves + clean_shelves + both)).contains(expected)
+}
