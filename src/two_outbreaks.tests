@@ -9,6 +9,9 @@ const runs: Str = embed "../test/two_outbreaks/runs.csv"
 const inspections: Str = embed "../test/two_outbreaks/inspections.csv"
 const plain_report: Str = embed "../test/two_outbreaks/plain.out"
 const shared_batch_report: Str = embed "../test/two_outbreaks/shared_batch.out"
+const one_left_out_report: Str = embed "../test/two_outbreaks/one_left_out.out"
+const all_left_out_report: Str = embed "../test/two_outbreaks/all_left_out.out"
+const two_ties_report: Str = embed "../test/two_outbreaks/two_ties.out"
 
 fn check(command: Str, files: Texts, expected: CommandResult) {
   scenarios.run(
@@ -68,4 +71,30 @@ test "the spoiled bags of a batch that both outbreaks exposed are counted" with 
   }
 
   check("trace farm", files, CommandResult { stdout: shared_batch_report })
+}
+
+// Nobody inspected B7. R2 exposed it and Oyster didn't, but it also went through R3.
+fn farm_with_b7() -> Texts {
+  Texts {
+    transfers: transfers + "2026-03-02,G5,B7,bags,20\n",
+    runs: runs + "2026-03-01,R3,B7\n",
+    inspections,
+  }
+}
+
+test "a tie doesn't list bags that the other outbreak's source exposed" with scenarios {
+  var files = farm_with_b7()
+  files.transfers += "2026-03-02,G6,B8,bags,20\n"
+  files.runs += "2026-03-01,R4,B8\n"
+  check("trace farm", files, CommandResult { stdout: one_left_out_report })
+}
+
+test "a tie says so if the other outbreak exposed all that could settle it" with scenarios {
+  check("trace farm", farm_with_b7(), CommandResult { stdout: all_left_out_report })
+}
+
+test "a tie lists bags that only some of the other outbreak's suspects exposed" with scenarios {
+  var files = farm_with_b7()
+  files.runs += "2026-03-01,R5,B1\n2026-03-01,R5,B2\n"
+  check("trace farm", files, CommandResult { stdout: two_ties_report })
 }
