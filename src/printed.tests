@@ -38,6 +38,12 @@ fn read_outbreaks(text: Str) -> List<Printed> {
 
 fn Printed.suspected(self) -> List<Row> { @ranking.filter(row => row.verdict != "less likely") }
 
+fn Printed.suspects(self) -> List<Row> { @ranking.filter(row => row.verdict == "suspect") }
+
+fn Printed.tie(self) -> Text? {
+  @sections.first_where(section => unwrapped(section).contains(" apart: "))
+}
+
 fn Printed.section(self, opening: Str) -> Text? {
   @sections.first_where(section => unwrapped(section).starts_with(opening))
 }
@@ -147,8 +153,8 @@ test "each spoiled bag is counted exactly once below the summary" {
 }
 
 fn check_tie(tangle: Tangle, outbreak: Printed) {
-  suspects = outbreak.ranking.filter(row => row.verdict == "suspect")
-  notice = outbreak.sections.first_where(section => unwrapped(section).contains(" apart: "))
+  suspects = outbreak.suspects()
+  notice = outbreak.tie()
   expect (notice is not none) == (suspects.size > 1)
   if notice is none { return }
   labels = suspects.map(row => row.label)
@@ -162,6 +168,50 @@ fn check_tie(tangle: Tangle, outbreak: Printed) {
   expect unwrapped(notice else "").starts_with(
     "The records can't tell {labels[..labels.size - 1].join(", ")} and {labels[labels.size - 1]} apart: {reason}."
   )
+}
+
+fn exposers(tangle: Tangle, outbreak: Printed, batch: Str) -> List<Row> {
+  outbreak.suspects().filter(suspect => tangle.exposed(suspect.name).has(batch))
+}
+
+test "a tie lists the uninspected bags that part its suspects, unless they'd spoil either way" {
+  var endings = Map<Text, Int>()
+  for seed in 0..1000 {
+    tangle = varied_farm(seed)
+    text = report.trace(tangle.load())
+    all = read_outbreaks(text)
+    for outbreak in all {
+      notice = outbreak.tie() else continue
+      others = all.filter(other => other != outbreak and not text.contains("LEAD"))
+      telling = tangle.made
+        .filter(batch => batch.bags.unknown > 0)
+        .map(batch => batch.name)
+        .filter(name => 0 < exposers(tangle, outbreak, name).size < outbreak.suspects().size)
+      helpful = telling.filter(name => {
+        not others.any(other => exposers(tangle, other, name) == other.suspects())
+      })
+
+      listed = notice.lines().filter(line => line.starts_with("  ")).map(line => cells(line)[0])
+      expect listed == helpful.sorted()
+      ending = if telling.is_empty() {
+        "No uninspected bags would settle it."
+      } else if helpful.is_empty() {
+        "Other outbreaks exposed all the uninspected bags that could settle it."
+      } else {
+        "Inspecting these would help:"
+      }
+
+      expect unwrapped(notice.cut_text("\n  ").0).ends_with(ending)
+      endings.increment(ending)
+
+      // Whatever was left out here is still to be pulled.
+      expect telling.all(name => names_to_pull(text).has(name))
+      for suspect in outbreak.suspects() { check_exposure_list(tangle, outbreak, suspect) }
+    }
+  }
+
+  // These farms have to go on reaching every ending.
+  expect endings.size == 3 and endings.all((_, count) => count >= 5)
 }
 
 // Returns the labels of the candidates for each separate cause.
