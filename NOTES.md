@@ -15,8 +15,6 @@
 - **Should each row have to fill every column?** Today it may leave off its last cells. So in a file
   with a notes column, `1,200,5` typed for 1,200 healthy and 5 spoiled is read as 1 healthy, 200
   spoiled and a note.
-- **Should the bags that would settle a tie leave out those of another outbreak?** Today they're
-  listed, though inspecting them seldom helps, as the other outbreak explains what's found.
 - **Should mold seen on a dish or in grain count as evidence?** The spec speaks only of bags, so an
   inspection of anything else is refused.
 - **Should the report also spell out ties among the less likely sources?** Today those with the same
@@ -36,6 +34,7 @@
    its own. A line of empty cells is blank.
 8. Each spoiled bag is counted exactly once: in one heading, among the other spoiled bags that a
    suspect exposed, or among the bags that no suspect exposed.
+9. A batch that's left out of a tie's list is still on its exposure lists and under TO PULL OR CHECK.
 
 ## Other rules
 - A batch that was split over two runs counts as wholly exposed to both.

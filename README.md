@@ -53,6 +53,9 @@ read, and 3 if the output was lost.
 - A source within 100 points of the best is a **suspect** too: the records can't tell them apart.
   A **partial suspect** is one of several separate causes that together fit as closely, in place of
   one outbreak's source or of several, as two cultures can in place of the two runs that they shared.
+- A tie lists the uninspected bags that could settle it. It leaves out a batch that all the suspects
+  of another outbreak exposed, since that's likely to spoil either way. Partial suspects don't count
+  for this, and leads remove nothing.
 - If no source has enough evidence to rule out chance, the best are given as **leads**. Each is
   scored on all that it exposed.
 
@@ -108,7 +111,8 @@ Only tested:
   the best on all of 1,000 made-up farms, and in 496 of 500 cases where sources overlap at random.
 - The search for separate causes that fit nearly as well. Against trying every set, it left a source
   unsuspected on 1 of those 1,000 farms.
-- That each spoiled bag is counted exactly once, in the reports of 1,000 made-up farms.
+- That each spoiled bag is counted exactly once, and which bags a tie lists. Both are read back from
+  the reports of 1,000 made-up farms.
 - The warnings and the exit codes.
 - Size. A farm of 62,000 batches and 2 million bags takes 1 to 15 seconds, or up to a minute if it
   has many thousands of outbreaks. slow/outbreaks.sh tries those.

@@ -21,16 +21,20 @@ const worrying_one_in = 10
 pub fn trace(records: Farm) -> Text { sections(records, ranking.outbreaks(records)).join("\n") }
 
 fn sections(records: Farm, outbreaks: [Outbreak]) -> List<Text> {
-  claim every outbreak in outbreaks { tells_of(result, records, outbreak) }
+  claim every outbreak in outbreaks {
+    tells_of(result, records, outbreak, surely_exposed(records, outbreaks))
+  }
+
   claim if not at_risk(records, outbreaks).is_empty() {
     result.has(at_risk_list(records, at_risk(records, outbreaks)))
   }
 
+  likely_to_spoil = surely_exposed(records, outbreaks)
   var all: List<Text> = [summary(records, outbreaks)]
   for at, outbreak in outbreaks {
-    invariant every done in outbreaks[..at] { tells_of(all, records, done) }
+    invariant every done in outbreaks[..at] { tells_of(all, records, done, likely_to_spoil) }
 
-    all += outbreak_sections(records, outbreak, at + 1)
+    all += outbreak_sections(records, outbreak, at + 1, likely_to_spoil)
   }
 
   to_pull = at_risk(records, outbreaks)
@@ -41,22 +45,32 @@ fn sections(records: Farm, outbreaks: [Outbreak]) -> List<Text> {
   all
 }
 
-fn outbreak_sections(records: Farm, outbreak: Outbreak, number: Int) -> List<Text> {
-  claim tells_of(result, records, outbreak)
+fn outbreak_sections(
+  records: Farm,
+  outbreak: Outbreak,
+  number: Int,
+  likely_to_spoil: Set<Size>,
+) -> List<Text> {
+  claim tells_of(result, records, outbreak, likely_to_spoil)
 
   var all: List<Text> = [heading(records, outbreak, number), ranking_table(records, outbreak)]
-  if outbreak.suspects.size > 1 { all.push(tie(records, outbreak.suspects)) }
+  if outbreak.suspects.size > 1 { all.push(tie(records, outbreak.suspects, likely_to_spoil)) }
   all += outbreak.alternatives.map(alternative => separate_causes(records, alternative))
   all + outbreak.suspected().keys().map(source => exposure.describe(records, source))
 }
 
 // Whether the sections have what each of the outbreak's suspects exposed, and if there are several,
 // the notice that the records can't tell them apart.
-spec fn tells_of(all: [Text], records: Farm, outbreak: Outbreak) -> Bool {
+spec fn tells_of(
+  all: [Text],
+  records: Farm,
+  outbreak: Outbreak,
+  likely_to_spoil: Set<Size>,
+) -> Bool {
   (every source: Source {
     if outbreak.has_suspect(source) { all.has(exposure.describe(records, source)) }
   })
-    and (outbreak.suspects.size < 2 or all.has(tie(records, outbreak.suspects)))
+    and (outbreak.suspects.size < 2 or all.has(tie(records, outbreak.suspects, likely_to_spoil)))
     and every alternative in outbreak.alternatives {
       all.has(separate_causes(records, alternative))
     }
@@ -189,8 +203,8 @@ fn compare(records: Farm, exposed: Set<Size>, leader: Set<Size>) -> Text {
   if parts.is_empty() { "the same inspected bags" } else { parts.join("; ") }
 }
 
-// Says that the suspects can't be told apart, and which inspections would help.
-fn tie(records: Farm, suspects: [Ranked]) -> Text {
+// Returns the suspects that exposed each batch, for the batches that any did.
+fn exposers_among(records: Farm, suspects: [Ranked]) -> Map<Size, List<Source>> {
   var exposers = Map<Size, List<Source>>()
   for suspect in suspects {
     for at in records.exposed_by(suspect.source) {
@@ -198,6 +212,28 @@ fn tie(records: Farm, suspects: [Ranked]) -> Text {
     }
   }
 
+  exposers
+}
+
+// Returns the batches that some outbreak exposed, whichever of its suspects is at fault. Leads
+// don't count, since they could be chance.
+fn surely_exposed(records: Farm, outbreaks: [Outbreak]) -> Set<Size> {
+  var batches = Set<Size>()
+  for Outbreak { strength, suspects, .. } in outbreaks {
+    if strength is :weak { continue }
+    for at, exposers in exposers_among(records, suspects) {
+      if exposers.size == suspects.size { batches.add(at) }
+    }
+  }
+
+  batches
+}
+
+// Says that the suspects can't be told apart, and which inspections would help. If only some of
+// them exposed a batch that's likely to spoil, that's another outbreak's doing, so it would tell
+// little.
+fn tie(records: Farm, suspects: [Ranked], likely_to_spoil: Set<Size>) -> Text {
+  exposers = exposers_among(records, suspects)
   telling = exposers.keys().filter(at => exposers[at].size < suspects.size).sorted()
   reason = if records.tally_of(telling).inspected() == 0 {
     "they exposed exactly the same inspected bags"
@@ -207,9 +243,16 @@ fn tie(records: Farm, suspects: [Ranked]) -> Text {
 
   sources = labels(records, suspects.map(suspect => suspect.source))
   verdict = "The records can't tell {sources} apart: {reason}."
-  to_inspect = telling.filter(at => records.batches[at].tally.unknown > 0)
-  if to_inspect.is_empty() {
+  uninspected = telling.filter(at => records.batches[at].tally.unknown > 0)
+  if uninspected.is_empty() {
     return paragraph("{verdict} No uninspected bags would settle it.")
+  }
+
+  to_inspect = uninspected.filter(at => not likely_to_spoil.has(at))
+  if to_inspect.is_empty() {
+    return paragraph(
+      "{verdict} Other outbreaks exposed all the uninspected bags that could settle it."
+    )
   }
 
   rows: List<List<Text>> = to_inspect.map(at => [

@@ -32,6 +32,23 @@ test "a near tie names the bags that would settle it" {
     )
 }
 
+// R1 is the first lead's only suspect, and B4 went through it.
+test "a lead takes nothing off another lead's list of bags to inspect" {
+  shelves = [
+    shelf("C", "R1", 1, 2),
+    shelf("D", "R1", 1, 2),
+    shelf("F", "R1", 1, 2),
+    shelf("E", "R2", 2, 3),
+    Shelf { culture: "E", run: "R1", unknown: 20 },
+  ]
+  report = words(shelves + clean_shelves)
+  expect report.contains("LEAD 2") and report.count("can't tell") == 1
+  expect report.contains("1 sterilizer run R1 suspect")
+  expect report.contains(
+    "Inspecting these would help: B4 20 unknown bags exposed only by culture E"
+  )
+}
+
 // The five best of them are Master, R1, B0, R2 and R3.
 test "the list of less likely sources doesn't end between two that tie" {
   shelves = [shelf("C", "R1", 15, 5), shelf("C", "R2", 12, 8), shelf("C", "R3", 12, 8)]
