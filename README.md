@@ -72,9 +72,10 @@ exposed.
 The proofs follow a record from its file to the report. They cover the runs that finish.
 
 Proved:
-- **Reading.** Unless the files are refused, they're valid CSV, and give as many records as they have
-  rows that aren't blank. Which rows count as blank, that a record says what its cells say, and the
-  wording and line of a problem are only tested.
+- **Reading.** Unless the files are refused, they're valid CSV, no cell holds a line break, and they
+  give as many records as they have rows that aren't blank. That those rows are then the file's
+  lines, which rows count as blank, that a record says what its cells say, and the wording and line
+  of a problem are only tested.
 - **Linking.** Unless the records are refused, no two batches share a name, and no two runs do.
   Every transfer from a batch is a link, every run row is in its run's load, and there are no other
   links or loads. That sound records are accepted, and that loops and clashing run dates are

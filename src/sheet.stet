@@ -35,6 +35,10 @@ pub fn read<T: Owned>(
   header = read_header(file, lines, columns) catch problem { return Sheet { problems: [problem] } }
   var sheet = parse_lines(file, header, lines[1..], parse)
   if stray_quote is some(problem) { sheet.problems.push(problem) }
+  prove if sheet.problems.is_empty() {
+    every cells in lines.map(line => line.cells) { is_one_line(cells) }
+  }
+
   sheet
 }
 
@@ -64,9 +68,16 @@ fn parse_lines<T: Owned>(
 ) -> Sheet<T> {
   // Each row is either used or reported.
   claim result.records.size + result.problems.size == lines.size
+  claim if result.problems.is_empty() {
+    every line in lines { is_one_line(line.cells) }
+  }
 
   var sheet = Sheet<T> {}
-  for line in lines {
+  for next, line in lines {
+    invariant if sheet.problems.is_empty() {
+      every done in lines[..next] { is_one_line(done.cells) }
+    }
+
     record = parse(make_row(file, line, header)) catch problem {
       sheet.problems.push(problem)
       continue
@@ -134,7 +145,11 @@ fn is_blank(cells: [Text]) -> Bool {
 
 // Two stray quotes are valid CSV for one cell that holds all the rows between them. That can't be
 // told from a note of several lines, so both are refused.
-fn has_line_break(cells: [Text]) -> Bool { cells.any(cell => cell.has('\n') or cell.has('\r')) }
+fn has_line_break(cells: [Text]) -> Bool {
+  claim result == not is_one_line(cells)
+
+  cells.any(cell => cell.has('\n') or cell.has('\r'))
+}
 
 fn line_break_problem(file: File, line: Int) -> Problem {
   Problem { file, line, message: "a quoted cell holds a line break; keep each row on one line" }
