@@ -1,25 +1,7 @@
 # Notes
 
 ## Open questions
-- **Should a broken record stop the report?** Today it does. Skipping one transfer could leave bags
-  off an exposure list, so every problem is listed and nothing is traced until they're mended.
-- **Can a culture go bad partway through its life?** Today a source is suspected as a whole, so its
-  healthy early bags count against it. After eight healthy batches, three spoiled ones in a row are
-  reported as three outbreaks, and neither the culture nor its next batch is listed to be pulled.
-  The alternative is to also try each culture from a given date on.
-- **Should a source that's hidden by another outbreak be listed to be checked?** If a run's only
-  inspected batch is spoiled, but came from a blamed culture, the run is less likely, and its
-  uninspected bags aren't listed. Listing them would be safer, and would make the list much longer.
-- **Should mild losses beside an outbreak give leads?** Today leads are only given if there's no
-  outbreak. A second source that spoils a tenth of its bags can show only in the report's last lines.
-- **Should each row have to fill every column?** Today it may leave off its last cells. So in a file
-  with a notes column, `1,200,5` typed for 1,200 healthy and 5 spoiled is read as 1 healthy, 200
-  spoiled and a note.
-- **Should mold seen on a dish or in grain count as evidence?** The spec speaks only of bags, so an
-  inspection of anything else is refused.
-- **Should the report also spell out ties among the less likely sources?** Today those with the same
-  score share a rank, and are shown or left out together. Only suspects and partial suspects get a
-  paragraph on their tie.
+None.
 
 ## Rules that must always hold
 1. An exposure list has everything downstream of its source, including bags seeded from grain that
@@ -28,7 +10,8 @@
 3. A bag that was found spoiled is never forgotten.
 4. Healthy bags count against a source, so a culture isn't blamed just for being everyone's
    ancestor.
-5. When the records can't tell two sources apart, the report names both and says so.
+5. When the records can't tell two sources apart, the report names both and says so. Among less
+   likely sources, which are shown or left out together, their shared rank is all that says so.
 6. A broken record is never skipped in silence.
 7. If the records are accepted, every line after the header that isn't blank was read as a record of
    its own. A line of empty cells is blank.

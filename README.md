@@ -24,13 +24,14 @@ The [example's report](test/example.out) has this in it:
 ## The records
 Keep three CSV files in one folder, as in [example/](example). Each starts with its column names.
 Dates look like 2026-03-31. Names ignore case, rows and columns can be in any order, and other
-columns, such as notes, are ignored.
+columns, such as notes, are ignored. A row may leave off its last cells. Write counts without a
+thousands separator, since `1,200` is read as two cells.
 
 | File | Columns | A row says |
 |-|-|-|
 | transfers.csv | `date,from,to,kind,count` | Batch `from` seeded batch `to`, whose `kind` is `culture`, `grain` or `bags`. For bags, `count` is how many the whole batch has. Leave `from` empty if the batch was bought in, or isn't seeded yet. A batch with two parents has two rows. |
 | runs.csv | `date,run,batch` | The batch went through this sterilizer run. Each run needs a name of its own. |
-| inspections.csv | `date,batch,healthy,spoiled` | How a batch of bags stood that day. `spoiled` is a running total, which includes bags that were thrown out. The latest row stands, and the bags that it doesn't count are unknown. |
+| inspections.csv | `date,batch,healthy,spoiled` | How a batch of bags stood that day. Only bags are inspected, so a row for a culture or grain is refused. `spoiled` is a running total, which includes bags that were thrown out. The latest row stands, and the bags that it doesn't count are unknown. |
 
 **Keep each row on one line.** A cell that holds a line break is a broken record, in any column and
 in the header too, since a note of two lines can't be told from a row that stray quotes have hidden.
@@ -57,16 +58,23 @@ read, and 3 if the output was lost.
   of another outbreak exposed, since that's likely to spoil either way. Partial suspects don't count
   for this, and leads remove nothing.
 - If no source has enough evidence to rule out chance, the best are given as **leads**. Each is
-  scored on all that it exposed.
+  scored on all that it exposed. There are no leads beside an outbreak.
 
 Each suspect's exposed batches are listed, and the report ends with all of them together. For a less
-likely source, use `exposed`. A source that spoils only about a tenth of its bags can pass for
-ordinary losses, and one whose inspected bags all lie within another outbreak is hidden by it.
+likely source, use `exposed`.
 
 Each spoiled bag is counted once below the summary. A heading counts those that only its outbreak or
 lead explains. "Other spoiled bags that a suspect exposed" has the rest of those under TO PULL OR
 CHECK, such as in a batch that two outbreaks share. The last paragraph has those that no suspect
 exposed.
+
+Some sources can be missed:
+- **A culture that goes bad late.** A source is suspected as a whole, so its healthy early bags count
+  against it. Its spoiled batches may then show as outbreaks of their own, with neither the culture
+  nor its next batch listed to be pulled.
+- A source whose inspected bags all lie within another outbreak is hidden by it, and isn't listed to
+  be checked.
+- A source that spoils only about a tenth of its bags can pass for ordinary losses.
 
 ## What's proved, and what's tested
 The proofs follow a record from its file to the report. They cover the runs that finish.
