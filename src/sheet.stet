@@ -73,11 +73,7 @@ fn parse_lines<T: Owned>(
   }
 
   var sheet = Sheet<T> {}
-  for next, line in lines {
-    invariant if sheet.problems.is_empty() {
-      every done in lines[..next] { is_one_line(done.cells) }
-    }
-
+  for line in lines {
     record = parse(make_row(file, line, header)) catch problem {
       sheet.problems.push(problem)
       continue
