@@ -123,5 +123,5 @@ Only tested:
 - That each spoiled bag is counted exactly once, and which bags a tie lists. Both are read back from
   the reports of 1,000 made-up farms.
 - The warnings and the exit codes.
-- Size. A farm of 62,000 batches and 2 million bags takes 1 to 15 seconds, or up to a minute if it
+- Size. A farm of 62,000 batches and 2 million bags takes 1 to 15 seconds, or about a minute if it
   has many thousands of outbreaks. slow/outbreaks.sh tries those.
