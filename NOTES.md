@@ -5,7 +5,8 @@ None.
 
 ## Rules that must always hold
 1. An exposure list has everything downstream of its source, including bags seeded from grain that
-   went through a suspect run, and nothing else.
+   went through a suspect run, and nothing else. A dated source's list has the batch itself, all that
+   it seeded on or after the date, everything downstream of that, and nothing else.
 2. A bag that nobody inspected is unknown. It never counts for or against a source.
 3. A bag that was found spoiled is never forgotten.
 4. Healthy bags count against a source, so a culture isn't blamed just for being everyone's
@@ -18,18 +19,26 @@ None.
 8. Each spoiled bag is counted exactly once: in one heading, among the other spoiled bags that a
    suspect exposed, or among the bags that no suspect exposed.
 9. A batch that's left out of a tie's list is still on its exposure lists and under TO PULL OR CHECK.
+10. An earlier date never lists less than a later one, and the whole batch lists all that any date
+    does.
+11. Uninspected work is never left off because a later date fits the same inspected bags.
 
 ## Other rules
 - A batch that was split over two runs counts as wholly exposed to both.
 - Contamination only travels downstream. A suspect run doesn't expose the culture that seeded its
   grain, and a suspect batch doesn't expose the others in its run.
 - Any kind of batch can seed any other, as when a culture is cloned from a bag.
-- Dates pick the latest inspection, order the lists and raise warnings. They don't limit exposure.
+- Dates pick the latest inspection, order the lists and raise warnings. They only limit exposure for a
+  dated source, and then only on the transfers out of its own batch.
+- If one batch seeded another on several days, each is a day on which it seeded something. A dated
+  source exposes the other if any of them is on or after its date, and "Reached" names it once.
+- The more sources exposed an inspected batch, the more evidence it takes to blame one. Dated sources
+  count toward that like any other.
 - Two inspections of one batch on one day have to agree, and its spoiled count can't go down.
 - All rows for one batch have to agree on its kind and count, and all rows for one run on its date.
 - A missing parent gets a warning for bags, and for grain that went through a run and then seeded
   something. Other grain and cultures are taken to be bought in, or not yet seeded.
-- If a run and a batch share a name, `exposed` lists both.
+- If a run and a batch share a name, `exposed` without `--from` lists both.
 - A file that's a link to somewhere outside the folder can't be read.
 - Files have to be UTF-8. Commas, semicolons, tabs or bars can separate their cells.
 - A line break in a quoted cell is an LF, a CR LF or a CR alone, and is refused even if the row has
