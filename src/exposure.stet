@@ -52,7 +52,9 @@ fn routes_to(records: Farm, source: Source, exposed: [Size]) -> Map<Size, List<T
 
   for at in exposed {
     parent = records.batches[at]
-    for child in parent.seeded { routes.get_or_insert(child, []).push("from {parent.name}") }
+    var children = parent.seeded.map(seeding => seeding.child)
+    children.dedup()
+    for child in children { routes.get_or_insert(child, []).push("from {parent.name}") }
   }
 
   routes

@@ -9,12 +9,17 @@ pub table Kind | noun: Str {
   bags         | "bag batch"
 }
 
-// Batches refer to each other by their positions in `Farm.batches`.
+// A transfer out of a batch. Batches refer to each other by their positions in `Farm.batches`.
+pub data Seeding { child: Size, date: time.Date }
+
+pub Seeding is Ordered
+
 pub data Batch {
   name: Text,
   kind: Kind,
   date: time.Date,
-  seeded: List<Size> = [],
+  // This is in order of child and then date. A child that was seeded on two days is here twice.
+  seeded: List<Seeding> = [],
   // This is all zeros for a culture or grain.
   tally: Tally = Tally {},
 }
@@ -23,7 +28,7 @@ pub data Run { name: Text, date: time.Date, load: List<Size> = [] }
 
 pub data Farm { batches: List<Batch>, runs: List<Run> }
   where every batch in batches {
-    every child in batch.seeded { child < batches.size }
+    every seeding in batch.seeded { seeding.child < batches.size }
   },
     every run in runs {
       every batch in run.load { batch < batches.size }
@@ -123,7 +128,7 @@ pub fn Farm.exposed_by(self, source: Source) -> List<Size> {
 
   // It has all that was seeded from anything on it.
   claim every batch in result {
-    every child in @batches[batch].seeded { result.has(child) }
+    every seeding in @batches[batch].seeded { result.has(seeding.child) }
   }
 
   // It has nothing else.
@@ -148,9 +153,9 @@ pub fn Farm.exposed_by(self, source: Source) -> List<Size> {
     invariant every batch in exposed[..done] { @has_flagged_children(batch, is_listed) }
 
     parent = exposed[done]
-    for next, child in @batches[parent].seeded {
+    for next, Seeding { child, .. } in @batches[parent].seeded {
       invariant are_flagged(exposed, is_listed) and @all_come_from(source, exposed)
-      invariant every other in @batches[parent].seeded[..next] { is_listed[other] }
+      invariant every other in @batches[parent].seeded[..next] { is_listed[other.child] }
 
       if is_listed[child] { continue }
       is_listed[child] = true
@@ -195,7 +200,8 @@ spec fn Farm.all_come_from(self, source: Source, list: [Size]) -> Bool {
     (source is :batch(at) and list[i] == at)
       or (source is :run(run) and run < @runs.size and @runs[run].load.has(list[i]))
       or any j in 0..i {
-        list[j] < @batches.size and @batches[list[j]].seeded.has(list[i])
+        list[j] < @batches.size
+          and any seeding in @batches[list[j]].seeded { seeding.child == list[i] }
       }
   }
 }
@@ -205,6 +211,7 @@ spec fn are_flagged(list: [Size], flags: [Bool]) -> Bool {
 }
 
 spec fn Farm.has_flagged_children(self, batch: Size, flags: [Bool]) -> Bool {
-  batch < @batches.size
-    and every child in @batches[batch].seeded { child < flags.size and flags[child] }
+  batch < @batches.size and every seeding in @batches[batch].seeded {
+    seeding.child < flags.size and flags[seeding.child]
+  }
 }

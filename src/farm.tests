@@ -1,6 +1,8 @@
 const day = time.Date.of(2026, 3, 1) else panic("that's a date")
 
-fn batch(kind: Kind, seeded: List<Size>) -> Batch { Batch { name: "", kind, date: day, seeded } }
+fn batch(kind: Kind, children: List<Size>) -> Batch {
+  Batch { name: "", kind, date: day, seeded: children.map(child => Seeding { child, date: day }) }
+}
 
 // A dish seeds two lots of grain, and the middle batch of bags gets spawn from both.
 fn small_farm() -> Farm {

@@ -41,6 +41,14 @@ test "a run exposes its grain, and the bags that were seeded from it" with scena
   })
 }
 
+test "a parent that seeded a batch on two days is named once" with scenarios {
+  with_example(() => {
+    before = run_command("exposed farm Oyster")
+    write_file("farm/transfers.csv", "{transfers.utf8_lossy()}2026-02-25,Oyster-3,G3,grain,\n")
+    expect run_command("exposed farm Oyster") == before
+  })
+}
+
 test "a name that a run and a batch share lists both" with scenarios {
   with_example(() => {
     write_file("farm/runs.csv", "date,run,batch\n2026-02-22,B8,B1\n")

@@ -1,9 +1,10 @@
 // Joins the rows of the three files into a farm. If any row is broken there's no farm, because
 // carrying on without it could leave bags off an exposure list.
 import graph
+import time
 import unicode { name_key }
 import ./bags { Inspection, Tally }
-import ./farm { Batch, Farm, Run }
+import ./farm { Batch, Farm, Run, Seeding }
 import ./rows { Broken, Finding, Rows, Sterilization, Transfer }
 import ./sheet { File, Problem }
 
@@ -11,7 +12,8 @@ pub fn link(parsed: Rows) -> Farm {
   // Each name is one batch, so a row can't be linked to a namesake.
   claim if succeeds { result.batches.all_distinct(batch => name_key(batch.name)) }
 
-  // Every transfer's batches are in the farm, and the transfers are exactly its links.
+  // Every transfer's batches are in the farm, and the transfers are exactly its links, each with
+  // the date on its own row.
   claim if succeeds {
     every row in parsed.transfers {
       has_batch(result, row.batch) and if row.parent is some(name) { has_batch(result, name) }
@@ -21,8 +23,11 @@ pub fn link(parsed: Rows) -> Farm {
   claim if succeeds {
     every parent in result.batches {
       every at, child in result.batches {
-        parent.seeded.has(at)
-          == any row in parsed.transfers { is_between(row, parent.name, child.name) }
+        every date: time.Date {
+          parent.seeded.has(Seeding { child: at, date }) == any row in parsed.transfers {
+            row.date == date and is_between(row, parent.name, child.name)
+          }
+        }
       }
     }
   }
@@ -180,24 +185,28 @@ fn unknown_batch(name: Str, file: File, line: Int) -> Problem {
 }
 
 // Returns what each batch seeded.
-fn Register.links(self, transfers: [Transfer], edit problems: List<Problem>) -> List<List<Size>> {
+fn Register.links(
+  self,
+  transfers: [Transfer],
+  edit problems: List<Problem>,
+) -> List<List<Seeding>> {
   claim if problems.is_empty() { (old problems).is_empty() and @has_parents_of(transfers) }
   claim @are_links_of(result, transfers)
 
-  var seeded = List.filled(@first_transfers.size, List<Size>())
+  var seeded = List.filled(@first_transfers.size, List<Seeding>())
   for next, transfer in transfers {
     invariant @are_links_of(seeded, transfers[..next])
 
     name = transfer.parent else continue
     child = @position(transfer.batch) else panic("every batch was registered")
     if @position(name) is some(parent) {
-      seeded[parent].push(child)
+      seeded[parent].push(Seeding { child, date: transfer.date })
     } else {
       problems.push(unknown_batch(name, :transfers, transfer.line))
     }
   }
 
-  seeded.map(children => in_order(children))
+  seeded.map(seedings => in_order(seedings))
 }
 
 spec fn Register.has_parents_of(self, transfers: [Transfer]) -> Bool {
@@ -206,29 +215,32 @@ spec fn Register.has_parents_of(self, transfers: [Transfer]) -> Bool {
   }
 }
 
-spec fn Register.are_links_of(self, seeded: [List<Size>], transfers: [Transfer]) -> Bool {
-  seeded.size == @first_transfers.size and every parent, children in seeded {
+spec fn Register.are_links_of(self, seeded: [List<Seeding>], transfers: [Transfer]) -> Bool {
+  seeded.size == @first_transfers.size and every parent, seedings in seeded {
     every at, child in @first_transfers {
-      children.has(at)
-        == any row in transfers { is_between(row, @first_transfers[parent].batch, child.batch) }
+      every date: time.Date {
+        seedings.has(Seeding { child: at, date }) == any row in transfers {
+          row.date == date and is_between(row, @first_transfers[parent].batch, child.batch)
+        }
+      }
     }
   }
 }
 
-// Sorts the positions, and drops any repeats.
-fn in_order(positions: [Size]) -> List<Size> {
-  claim every at: Size { result.has(at) == positions.has(at) }
+// Sorts the items, and drops any repeats.
+fn in_order<T: Ordered + Equal + Copy>(items: [T]) -> List<T> {
+  claim every item: T { result.has(item) == items.has(item) }
 
-  var sorted = positions.sorted()
+  var sorted = items.sorted()
   sorted.dedup()
   sorted
 }
 
-fn Register.check_for_loops(self, seeded: [List<Size>], edit problems: List<Problem>) {
+fn Register.check_for_loops(self, seeded: [List<Seeding>], edit problems: List<Problem>) {
   claim if problems.is_empty() { (old problems).is_empty() }
 
-  lineage = graph.Graph.of(seeded, (edges, children) => {
-    for child in children { edges.add(child) }
+  lineage = graph.Graph.of(seeded, (edges, seedings) => {
+    for seeding in seedings { edges.add(seeding.child) }
   })
 
   for at, cycle in lineage.cycles() {

@@ -9,6 +9,10 @@ const lineage: List<Str> = [
 
 fn load(records: rows.Texts) -> Farm { link(rows.parse(records)) }
 
+fn children(loaded: Farm) -> List<List<Size>> {
+  loaded.batches.map(batch => batch.seeded.map(seeding => seeding.child))
+}
+
 fn problems(records: rows.Texts) -> List<Text> {
   _ = load(records) catch broken { return broken.problems.map(problem => problem.describe()) }
   []
@@ -24,15 +28,22 @@ test "rows are joined by name, whatever their order and case" {
   )
 
   expect loaded.batches.map(batch => batch.name) == ["C", "G", "B"]
-  expect loaded.batches.map(batch => batch.seeded) == [[1], [2], []]
+  expect children(loaded) == [[1], [2], []]
   expect loaded.batches[2].tally == Tally { spoiled: 2, healthy: 5, unknown: 3 }
   expect loaded.runs.map(run => run.load) == [[1, 2]]
 }
 
 test "a batch can have several parents, and its bags count once" {
   loaded = load(texts(lineage + ["2026-03-20,C,B,bags,10"], [], []))
-  expect loaded.batches.map(batch => batch.seeded) == [[1, 2], [2], []]
+  expect children(loaded) == [[1, 2], [2], []]
   expect loaded.batches[2].tally == Tally { unknown: 10 }
+}
+
+test "each link has the date on its own row, and a repeated row adds none" {
+  again: List<Str> = ["2026-03-15,C,G,grain,", "2026-03-10,C,B,bags,10", "2026-03-08,C,G,grain,"]
+  loaded = load(texts(again + lineage, [], []))
+  expect loaded.batches[0].seeded.map(link => "{loaded.batches[link.child].name} {link.date}")
+    == ["G 2026-03-08", "G 2026-03-15", "B 2026-03-10"]
 }
 
 test "the bad rows of all three files are reported together" {
