@@ -17,6 +17,16 @@ pub fn describe(records: Farm, source: Source) -> Text {
       :right,
       :right,
     ])
+    + earlier_work(records, source, exposed)
+}
+
+// Adds up what a dated source leaves off its whole batch's list, if anything.
+fn earlier_work(records: Farm, source: Source, exposed: [Size]) -> Text {
+  :dated(at, _) = source else return ""
+  left_off = Set.of(records.exposed_by(:batch(at))).difference(Set.of(exposed)).keys()
+  if left_off.is_empty() { return "" }
+  batches = left_off.size.with_noun("batch", "batches")
+  "Left off as earlier work: {batches}, with {counts(records.tally_of(left_off))}.\n"
 }
 
 fn table_rows(records: Farm, source: Source) -> List<List<Text>> {
@@ -52,7 +62,8 @@ fn routes_to(records: Farm, source: Source, exposed: [Size]) -> Map<Size, List<T
 
   for at in exposed {
     parent = records.batches[at]
-    var children = parent.seeded.map(seeding => seeding.child)
+    var children =
+      parent.seeded.filter(seeding => source.spreads_by(at, seeding)).map(seeding => seeding.child)
     children.dedup()
     for child in children { routes.get_or_insert(child, []).push("from {parent.name}") }
   }
@@ -62,6 +73,10 @@ fn routes_to(records: Farm, source: Source, exposed: [Size]) -> Map<Size, List<T
 
 pub fn cells(tally: Tally) -> List<Text> {
   ["{tally.spoiled}", "{tally.healthy}", "{tally.unknown}"]
+}
+
+pub fn counts(tally: Tally) -> Text {
+  "{tally.spoiled.with_commas()} spoiled, {tally.healthy.with_commas()} healthy, {tally.unknown.with_commas()} unknown"
 }
 
 pub fn indented_table(rows: [List<Text>], alignments: [unicode.Align]) -> Text {

@@ -3,10 +3,10 @@ import time
 import unicode
 import ./bags { Tally }
 
-pub table Kind | noun: Str {
-  culture      | "culture"
-  grain        | "grain"
-  bags         | "bag batch"
+pub table Kind | noun: Str   | can_be_dated: Bool {
+  culture      | "culture"   | true
+  grain        | "grain"     | true
+  bags         | "bag batch" | false
 }
 
 // A transfer out of a batch. Batches refer to each other by their positions in `Farm.batches`.
@@ -34,19 +34,28 @@ pub data Farm { batches: List<Batch>, runs: List<Run> }
       every batch in run.load { batch < batches.size }
     }
 
-// Somewhere that contamination could have begun, as a position in the farm's batches or runs.
-pub type Source = batch(Size) | run(Size)
+// Somewhere that contamination could have begun, as a position in the farm's batches or runs. A
+// dated source is a culture or grain that was sound until that day.
+pub type Source = batch(Size) | run(Size) | dated(Size, time.Date)
 
 // The key of the order that `Farm.sources` lists them in.
-pub fn Source.order(self) -> (Int, Size) {
+pub fn Source.order(self) -> (Int, Size, Int) {
   match self {
-    :run(at) => (0, at)
-    :batch(at) => (1, at)
+    :run(at) => (0, at, 0)
+    :batch(at) => (1, at, 0)
+    :dated(at, from) => (2, at, from.day_number())
   }
 }
 
+// Whether a transfer out of a batch that the source exposed would have passed it on.
+pub fn Source.spreads_by(self, parent: Size, seeding: Seeding) -> Bool {
+  if self is :dated(at, from) and at == parent { seeding.date >= from } else { true }
+}
+
 pub fn Farm.sources(self) -> List<Source> {
-  claim every source: Source { result.has(source) == @has(source) }
+  claim every source: Source {
+    result.has(source) == (@has(source) and source is not :dated(_, _))
+  }
 
   var sources = List.filled_by(@runs.size, at => Source.run(at))
   for at in 0..@batches.size { sources.push(:batch(at)) }
@@ -57,20 +66,24 @@ pub fn Farm.has(self, source: Source) -> Bool {
   match source {
     :batch(at) => at < @batches.size
     :run(at) => at < @runs.size
+    :dated(at, _) => at < @batches.size and @batches[at].kind.can_be_dated
   }
 }
 
 pub fn Farm.name(self, source: Source) -> Text {
   match source {
-    :batch(at) => @batches[at].name
+    :batch(at) | :dated(at, _) => @batches[at].name
     :run(at) => @runs[at].name
   }
 }
 
-// Names a source for a reader, as in "sterilizer run R2".
+// Names a source for a reader, as in "sterilizer run R2" or "culture Oyster from 2026-02-09".
 pub fn Farm.label(self, source: Source) -> Text {
-  noun = if source is :batch(at) { @batches[at].kind.noun } else { "sterilizer run" }
-  "{noun} {@name(source)}"
+  match source {
+    :batch(at) => "{@batches[at].kind.noun} {@name(source)}"
+    :run(_) => "sterilizer run {@name(source)}"
+    :dated(at, from) => "{@batches[at].kind.noun} {@name(source)} from {from}"
+  }
 }
 
 // A run and a batch can have the same name, so there may be two.
@@ -81,6 +94,11 @@ pub fn Farm.sources_named(self, name: Str) -> List<Source> {
 
   key = unicode.name_key(name)
   @sources().filter(source => unicode.name_key(@name(source)) == key)
+}
+
+// Returns the source as it would be from a date, or none if it's a run or a batch of bags.
+pub fn Farm.from_date(self, source: Source, from: time.Date) -> Source? {
+  if source is :batch(at) and @batches[at].kind.can_be_dated { :dated(at, from) } else { none }
 }
 
 pub fn Farm.tally(self) -> Tally {
@@ -110,7 +128,7 @@ spec fn Farm.bags_in(self, at: Size) -> Tally {
 // Returns the batches that a source would contaminate at first hand.
 pub fn Farm.touched_by(self, source: Source) -> List<Size> {
   match source {
-    :batch(at) => [at]
+    :batch(at) | :dated(at, _) => [at]
     :run(at) => @runs[at].load
   }
 }
@@ -121,14 +139,16 @@ pub fn Farm.exposed_by(self, source: Source) -> List<Size> {
   claim every batch in result { batch < @batches.size }
 
   // The list has the batch itself, or all that went through the run.
-  claim if source is :batch(at) { result.has(at) }
+  claim if source is :batch(at) | :dated(at, _) { result.has(at) }
   claim if source is :run(at) {
     every batch in @runs[at].load { result.has(batch) }
   }
 
-  // It has all that was seeded from anything on it.
+  // It has all that was seeded from anything on it, apart from a dated source's earlier work.
   claim every batch in result {
-    every seeding in @batches[batch].seeded { result.has(seeding.child) }
+    every seeding in @batches[batch].seeded {
+      is_earlier_work(source, batch, seeding) or result.has(seeding.child)
+    }
   }
 
   // It has nothing else.
@@ -150,16 +170,18 @@ pub fn Farm.exposed_by(self, source: Source) -> List<Size> {
     invariant exposed.all_distinct(batch => batch)
 
     // All that the finished batches seeded is on the list already.
-    invariant every batch in exposed[..done] { @has_flagged_children(batch, is_listed) }
+    invariant every batch in exposed[..done] { @has_flagged_children(source, batch, is_listed) }
 
     parent = exposed[done]
-    for next, Seeding { child, .. } in @batches[parent].seeded {
+    for next, seeding in @batches[parent].seeded {
       invariant are_flagged(exposed, is_listed) and @all_come_from(source, exposed)
-      invariant every other in @batches[parent].seeded[..next] { is_listed[other.child] }
+      invariant every other in @batches[parent].seeded[..next] {
+        is_earlier_work(source, parent, other) or is_listed[other.child]
+      }
 
-      if is_listed[child] { continue }
-      is_listed[child] = true
-      exposed.push(child)
+      if is_listed[seeding.child] or not source.spreads_by(parent, seeding) { continue }
+      is_listed[seeding.child] = true
+      exposed.push(seeding.child)
     }
 
     done += 1
@@ -194,14 +216,21 @@ pub spec fn Farm.has_all_look_alikes(self, sources: [Source]) -> Bool {
   }
 }
 
-// Whether each batch is the source, was in its run, or was seeded from an earlier one on the list.
+// Whether the source is dated, and this is a transfer out of its own batch before that date.
+spec fn is_earlier_work(source: Source, parent: Size, seeding: Seeding) -> Bool {
+  source is :dated(at, from) and parent == at and seeding.date < from
+}
+
+// Whether each batch is the source, was in its run, or was seeded from an earlier one on the list,
+// by a transfer that isn't earlier work.
 spec fn Farm.all_come_from(self, source: Source, list: [Size]) -> Bool {
   every i in 0..list.size {
-    (source is :batch(at) and list[i] == at)
+    (source is :batch(at) | :dated(at, _) and list[i] == at)
       or (source is :run(run) and run < @runs.size and @runs[run].load.has(list[i]))
       or any j in 0..i {
-        list[j] < @batches.size
-          and any seeding in @batches[list[j]].seeded { seeding.child == list[i] }
+        list[j] < @batches.size and any seeding in @batches[list[j]].seeded {
+          seeding.child == list[i] and not is_earlier_work(source, list[j], seeding)
+        }
       }
   }
 }
@@ -210,8 +239,8 @@ spec fn are_flagged(list: [Size], flags: [Bool]) -> Bool {
   every at in 0..flags.size { flags[at] == list.has(at) }
 }
 
-spec fn Farm.has_flagged_children(self, batch: Size, flags: [Bool]) -> Bool {
+spec fn Farm.has_flagged_children(self, source: Source, batch: Size, flags: [Bool]) -> Bool {
   batch < @batches.size and every seeding in @batches[batch].seeded {
-    seeding.child < flags.size and flags[seeding.child]
+    is_earlier_work(source, batch, seeding) or (seeding.child < flags.size and flags[seeding.child])
   }
 }

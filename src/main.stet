@@ -2,6 +2,7 @@
 import cli
 import io
 import system
+import time
 import ./exposure
 import ./farm { Farm }
 import ./records
@@ -15,12 +16,19 @@ import ./warnings
 //   runs.csv         date,run,batch
 //   inspections.csv  date,batch,healthy,spoiled
 type Command =
-  | trace(folder: cli.File)                // rank the likely sources, and list what each exposed
-  | exposed(folder: cli.File, name: Text)  // list all that one batch or run would have exposed
+  | trace(folder: cli.File)  // rank the likely sources, and list what each exposed
+  // list all that one batch or run would have exposed
+  | exposed(folder: cli.File, name: Text, Exposed)
+
+data Exposed {
+  from: time.Date?,  // for a culture or grain that went bad that day, as in 2026-03-31
+}
 
 Command is cli.Cli
+Exposed is cli.Cli { from as "--from DATE" }
 
 type UnknownName { name: Text }
+type CannotBeDated { name: Text }
 
 fn load(folder: Path) -> Farm {
   parsed = rows.parse(Texts {
@@ -39,10 +47,15 @@ fn read_file(folder: Path, file: File) -> Text { io.read_text("{folder}/{file.fi
 fn answer(command: Command) -> Text {
   match command {
     :trace(folder) => report.trace(load(folder.path()))
-    :exposed(folder, name) => {
+    :exposed(folder, name, options) => {
       linked = load(folder.path())
-      sources = linked.sources_named(name)
+      var sources = linked.sources_named(name)
       if sources.is_empty() { fail UnknownName { name } }
+      if options.from is some(date) {
+        sources = sources.filter_map(source => linked.from_date(source, date))
+        if sources.is_empty() { fail CannotBeDated { name } }
+      }
+
       sources.map(source => exposure.describe(linked, source)).join("\n")
     }
   }
@@ -65,6 +78,8 @@ fn main() -> u8 {
     return match failure {
       Broken(broken) => report_broken(broken)
       UnknownName(unknown) => report_error(2, "no batch or run is named {unknown.name}")
+      CannotBeDated(other) =>
+        report_error(2, "--from needs a culture or grain, and {other.name} is neither")
       io.Error(e) => report_error(2, "{e}")
     }
   }

@@ -2,7 +2,7 @@
 import unicode
 import unicode/wrapping
 import ./bags { Tally }
-import ./exposure { cells, indented_table }
+import ./exposure { cells, counts, indented_table }
 import ./farm { Farm, Kind, Source }
 import ./ranking { Alternative, Outbreak, Ranked }
 
@@ -357,10 +357,6 @@ fn worst_of(records: Farm, spoiled: [Size]) -> Text {
   }
 
   listed(items)
-}
-
-fn counts(tally: Tally) -> Text {
-  "{tally.spoiled.with_commas()} spoiled, {tally.healthy.with_commas()} healthy, {tally.unknown.with_commas()} unknown"
 }
 
 fn inspected_counts(tally: Tally) -> Text {
