@@ -6,20 +6,22 @@ with the evidence for each, and lists the batches that each would have exposed.
     stet release -o out/moldtrace       # builds it
     out/moldtrace trace example         # the report for the records in example/
     out/moldtrace exposed example R3    # all that one batch or run would have exposed
+    out/moldtrace exposed example Oyster --from 2026-02-02    # if it went bad that day
 
 The [example's report](test/example.out) has this in it:
 
     OUTBREAK 1 (strong evidence): 22 spoiled bags in B4 and B5
 
-      Rank  Source             Verdict      Score  Spoiled  Healthy  Unknown  Compared with the first
-         1  sterilizer run R2  suspect       3222       22       13       29
-         1  culture Oyster-3   suspect       3222       22       13       21  the same inspected bags
-         3  culture Oyster     less likely   2866       23       72       21  adds 1 spoiled, 59 healthy
+      Rank  Source                          Verdict      Score  Spoiled  Healthy  Unknown  Compared with the first
+         1  sterilizer run R2               suspect       3222       22       13       29
+         1  culture Oyster-3                suspect       3222       22       13       21  the same inspected bags
+         1  culture Oyster from 2026-02-02  suspect       3222       22       13       21  the same inspected bags
+         4  culture Oyster                  less likely   2866       23       72       21  adds 1 spoiled, 59 healthy
 
-    The records can't tell sterilizer run R2 and culture Oyster-3 apart: they exposed exactly the same
-    inspected bags. Inspecting these would help:
+    The records can't tell sterilizer run R2, culture Oyster-3 and culture Oyster from 2026-02-02 apart:
+    they exposed exactly the same inspected bags. Inspecting these would help:
       B7  24 unknown bags  exposed only by sterilizer run R2
-      B8  16 unknown bags  exposed only by culture Oyster-3
+      B8  16 unknown bags  exposed only by culture Oyster-3 and culture Oyster from 2026-02-02
 
 ## The records
 Keep three CSV files in one folder, as in [example/](example). Each starts with its column names.
@@ -45,7 +47,8 @@ The exit code is 0 for a report, 1 for broken records, 2 for a wrong command or 
 read, and 3 if the output was lost.
 
 ## How sources are ranked
-- Every culture, lot of grain, batch of bags and sterilizer run is a possible source.
+- Every culture, lot of grain, batch of bags and sterilizer run is a possible source. So is a culture
+  or grain from a date, as [below](#dated-sources).
 - Each inspected batch gets points for looking contaminated, and loses them for looking clean, when
   it's set against the farm's ordinary losses. 100 points is ten times the likelihood. A source's
   **score** adds up the batches that it exposed, so an old culture pays for its healthy descendants.
@@ -69,12 +72,28 @@ CHECK, such as in a batch that two outbreaks share. The last paragraph has those
 exposed.
 
 Some sources can be missed:
-- **A culture that goes bad late.** A source is suspected as a whole, so its healthy early bags count
-  against it. Its spoiled batches may then show as outbreaks of their own, with neither the culture
-  nor its next batch listed to be pulled.
 - A source whose inspected bags all lie within another outbreak is hidden by it, and isn't listed to
   be checked.
 - A source that spoils only about a tenth of its bags can pass for ordinary losses.
+
+## Dated sources
+A culture or a lot of grain can go bad partway through its life. "culture Oyster from 2026-02-02"
+exposes Oyster itself, each batch that it seeded on or after that day, going by the date on that
+transfer's own row, and everything downstream of those, whatever the dates. Its earlier transfers
+expose nothing, though a batch that they seeded may be reached another way. A line under its exposure
+list adds up what the whole batch exposes and it doesn't, if there's any:
+
+    Left off as earlier work: 4 batches, with 1 spoiled, 59 healthy, 0 unknown.
+
+`trace` tries the days on which the batch seeded anything. The first stands for the whole batch. Each
+later day is a source, unless it exposes the same inspected batches as the previous one, so work that
+nobody has inspected stays on the list. A dated source is scored like any other, and can tie with its
+whole batch or another of its dates. Among equal scores, and among the candidates for a separate
+cause, dated sources come last, in their batches' order and then by date.
+
+`exposed FOLDER NAME --from DATE` takes any date. After the batch's last transfer, it lists the batch
+alone. Runs and batches of bags have no dated sources, so it never lists one as the source, and exits
+with 2 if the name is nothing else.
 
 ## What's proved, and what's tested
 The proofs follow a record from its file to the report. They cover the runs that finish.

@@ -100,3 +100,43 @@ test "an unknown name and broken records fail as they do without a date" with sc
     expect broken.exit_code == 1 and broken == run_command("exposed farm Oyster")
   })
 }
+
+// Each of these folders has a farm's records, and the report that they should give.
+fn check_trace(files: [(Str, [u8])]) {
+  report = files.first_where(file => file.0 == "trace.out") else panic("the folder has a report")
+  with_farm(files, () => {
+    expect run_command("trace farm") == CommandResult { stdout: report.1.utf8_lossy() }
+  })
+}
+
+const late_culture = embed "../test/dated/late_culture/"
+
+test "a dish that went bad late is suspected from that day, and its newest work is to be pulled"
+    with scenarios {
+  check_trace(late_culture)
+}
+
+const uninspected_day = embed "../test/dated/uninspected_day/"
+
+test "of two days with the same evidence the earlier is the source, so uninspected work is listed"
+    with scenarios {
+  check_trace(uninspected_day)
+}
+
+const uninspected_first_day = embed "../test/dated/uninspected_first_day/"
+
+test "if nobody inspected the first day's work, the whole batch is the suspect" with scenarios {
+  check_trace(uninspected_first_day)
+}
+
+const tied = embed "../test/dated/tied/"
+
+test "a dated source can tie with a run and with another culture" with scenarios {
+  check_trace(tied)
+}
+
+const late_grain = embed "../test/dated/late_grain/"
+
+test "grain that went bad late is an outbreak of its own beside a failed run" with scenarios {
+  check_trace(late_grain)
+}

@@ -52,13 +52,38 @@ pub fn Source.spreads_by(self, parent: Size, seeding: Seeding) -> Bool {
   if self is :dated(at, from) and at == parent { seeding.date >= from } else { true }
 }
 
+// Returns the sources that a trace tries.
 pub fn Farm.sources(self) -> List<Source> {
+  var sources = @whole_sources()
+  for at in 0..@batches.size { sources += @dated_sources(at) }
+  sources
+}
+
+// Returns every run and every batch.
+fn Farm.whole_sources(self) -> List<Source> {
   claim every source: Source {
     result.has(source) == (@has(source) and source is not :dated(_, _))
   }
 
   var sources = List.filled_by(@runs.size, at => Source.run(at))
   for at in 0..@batches.size { sources.push(:batch(at)) }
+  sources
+}
+
+// Returns a source for each day on which the batch seeded anything, unless it exposes the same
+// inspected batches as the previous one. Keeping the earliest of such days keeps uninspected work
+// on the list. The first day is the whole batch.
+fn Farm.dated_sources(self, at: Size) -> List<Source> {
+  days = Set.of(@batches[at].seeded.map(seeding => seeding.date)).keys().sorted()
+  if days.size < 2 or not @batches[at].kind.can_be_dated { return [] }
+
+  var sources = List<Source>(), previous = @evidence_about(:dated(at, days[0]))
+  for next in 1..days.size {
+    evidence = @evidence_about(:dated(at, days[next]))
+    if evidence != previous { sources.push(:dated(at, days[next])) }
+    previous = evidence
+  }
+
   sources
 }
 
@@ -88,12 +113,12 @@ pub fn Farm.label(self, source: Source) -> Text {
 
 // A run and a batch can have the same name, so there may be two.
 pub fn Farm.sources_named(self, name: Str) -> List<Source> {
-  claim every source in @sources() {
+  claim every source in @whole_sources() {
     result.has(source) == (unicode.name_key(@name(source)) == unicode.name_key(name))
   }
 
   key = unicode.name_key(name)
-  @sources().filter(source => unicode.name_key(@name(source)) == key)
+  @whole_sources().filter(source => unicode.name_key(@name(source)) == key)
 }
 
 // Returns the source as it would be from a date, or none if it's a run or a batch of bags.

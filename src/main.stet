@@ -15,6 +15,8 @@ import ./warnings
 //   transfers.csv    date,from,to,kind,count
 //   runs.csv         date,run,batch
 //   inspections.csv  date,batch,healthy,spoiled
+// A culture or grain can be suspected from a date, which leaves off its earlier work. trace tries
+// the days on which it seeded anything, and exposed takes any day as --from DATE.
 type Command =
   | trace(folder: cli.File)  // rank the likely sources, and list what each exposed
   // list all that one batch or run would have exposed
