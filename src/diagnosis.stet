@@ -47,13 +47,14 @@ fn points_at(records: Farm, rate: LossRate) -> List<Int> {
   records.batches.map(batch => scoring.points(batch.tally, rate))
 }
 
-type Attempt { best: Explanation, fit: Int }
+type Attempt { rate: LossRate, best: Explanation, fit: Int }
 
 // Estimates the rate again from the bags that are left unexplained, for as long as that helps.
 fn settle(records: Farm, reach: Frozen<Reach>, cost: Int, start: LossRate) -> Attempt {
   var current = attempt(records, reach, cost, start)
   loop {
     rate = scoring.loss_rate(records.tally_of(unexplained(current.best)))
+    if rate == current.rate { return current }
     next = attempt(records, reach, cost, rate)
     if next.fit <= current.fit { return current }
     current = next
@@ -63,7 +64,7 @@ fn settle(records: Farm, reach: Frozen<Reach>, cost: Int, start: LossRate) -> At
 fn attempt(records: Farm, reach: Frozen<Reach>, cost: Int, rate: LossRate) -> Attempt {
   var best = Explanation(reach, points_at(records, rate), cost)
   search.improve(edit best)
-  Attempt { fit: scoring.baseline(records.tally(), rate) + best.total, best }
+  Attempt { rate, fit: scoring.baseline(records.tally(), rate) + best.total, best }
 }
 
 fn unexplained(best: Explanation) -> List<Size> {

@@ -76,6 +76,16 @@ pub fn Explanation.own_batches(self, source: Size) -> List<Size> {
   @reach.batches_of[source].filter(batch => @blamed_for[batch].all(other => other == source))
 }
 
+// Returns the points of the contaminated batches that `other` exposes, and that no blamed source
+// but this one does.
+pub fn Explanation.own_points_in(self, source: Size, other: Size) -> Int {
+  @reach.batches_of[other].sum(batch => if @blamed_for[batch] is [only] and only == source {
+    max(@points[batch], 0)
+  } else {
+    0
+  })
+}
+
 // Returns the points that would be lost without a blamed source.
 pub fn Explanation.worth(self, source: Size) -> Int {
   require @blamed.has(source)
@@ -87,10 +97,13 @@ pub fn Explanation.worth(self, source: Size) -> Int {
 fn Explanation.neighbors(self, source: Size) -> List<Size> {
   var found = Set<Size>()
   for batch in @reach.batches_of[source] {
-    if @points[batch] > 0 { found.extend(@blamed_for[batch]) }
+    if @points[batch] <= 0 { continue }
+    for other in @blamed_for[batch] {
+      if other != source { found.add(other) }
+    }
   }
 
-  found.keys().filter(other => other != source).sorted()
+  found.keys().sorted()
 }
 
 // Returns the neighbors that a source competes with: each is the only explanation for a

@@ -98,20 +98,21 @@ pub fn regroup(edit best: Explanation, source: Size, prices: Prices, slack: Int)
 // Returns the sources that could explain what the acquitted rivals left, without making the source
 // that replaced them needless.
 fn partners(best: Explanation, source: Size, rivals: [Size]) -> List<Size> {
-  var found = Set<Size>()
+  // Each date of a culture exposes most of the same batches, so a Set would be too slow here.
+  var found = List<Size>(), is_seen = List.filled(best.reach.batches_of.size, false)
   for batch in rivals.flat_map(rival => best.reach.batches_of[rival]) {
-    if best.points[batch] > 0 and not best.explains(batch) {
-      found.extend(best.reach.sources_of[batch])
+    if best.points[batch] <= 0 or best.explains(batch) { continue }
+    for other in best.reach.sources_of[batch] {
+      if is_seen[other] { continue }
+      is_seen[other] = true
+      if best.reach.batches_of[other].size <= max_regrouped { found.push(other) }
     }
   }
 
-  contaminated = best.own_batches(source).filter(batch => best.points[batch] > 0)
-  found.keys().filter(other => {
-    batches = best.reach.batches_of[other]
-    if rivals.has(other) or batches.size > max_regrouped { return false }
-    contaminated.filter(batch => not batches.has(batch)).sum(batch => best.points[batch])
-      > best.cost
-  })
+  in_favor = best.own_points_in(source, source)
+  found.filter(
+    other => not rivals.has(other) and in_favor - best.own_points_in(source, other) > best.cost
+  )
 }
 
 // Brings in each source from the pool that's better than those that it makes needless.
