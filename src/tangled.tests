@@ -11,6 +11,8 @@ pub data Made {
   name: Text,
   kind: Text,
   parents: List<Text> = [],
+  // The day in March of each parent's transfer. If there are none, they're all on the first.
+  days: List<Int> = [],
   runs: List<Text> = [],
   bags: Tally = Tally {},
 }
@@ -83,16 +85,68 @@ pub fn Tangle.crossed(seed: Int) -> Tangle {
   Tangle { made }
 }
 
+// Transfers are on any of a few days, even before their parent was made, and a parent may seed a
+// batch twice. One source is at fault, often from a date, and a few other batches are spoiled too.
+pub fn Tangle.dated(seed: Int) -> Tangle {
+  var rng = random.new(seed), made = List<Made>()
+  cultures = rng.between(1, 3)
+  for n in 0..cultures {
+    parents: List<Text> = if n > 0 and rng.chance(0.5) { ["C{rng.below(n)}"] } else { [] }
+    made.push(Made { name: "C{n}", kind: "culture", parents })
+  }
+
+  grains = rng.between(2, 7)
+  for n in 0..grains {
+    parents = one_or_two(edit rng, "C", cultures)
+    made.push(Made { name: "G{n}", kind: "grain", parents, runs: ["R{rng.below(5)}"] })
+  }
+
+  for n in 0..rng.between(3, 12) {
+    clone: List<Text> = if n > 0 and rng.chance(0.15) { ["B{rng.below(n)}"] } else { [] }
+    parents = clone + one_or_two(edit rng, "G", grains)
+    healthy: Size = if rng.chance(0.25) { 0 } else { amounts[rng.below(amounts.size)] }
+    bags = Tally { healthy, unknown: rng.between(1, 9) }
+    made.push(Made { name: "B{n}", kind: "bags", parents, runs: ["R{rng.below(5)}"], bags })
+  }
+
+  for edit batch in made { batch.days = batch.parents.map(_ => rng.between(1, 5)) }
+  var tangle = Tangle { made }
+  culprit = made[rng.below(cultures + 1)].name
+  contaminated = tangle.exposed("{culprit} from {march(rng.between(1, 4))}")
+  for edit batch in tangle.made {
+    chance = if contaminated.has(batch.name) { 0.9 } else { 0.15 }
+    if batch.bags.healthy > 0 and rng.chance(chance) {
+      batch.bags.spoiled = amounts[rng.below(amounts.size)]
+    }
+  }
+
+  tangle
+}
+
+pub fn march(day: Int) -> Text { "2026-03-{day.zero_pad(2)}" }
+
+// Returns the parent and the date of each transfer into the batch.
+pub fn Made.transfers(self) -> List<(Text, Text)> {
+  List.filled_by(
+    @parents.size,
+    at => (@parents[at], march(if @days.is_empty() { 1 } else { @days[at] })),
+  )
+}
+
 fn one_or_two(edit rng: random.Rng, prefix: Str, choices: Int) -> List<Text> {
   List.filled_by(if rng.chance(0.3) { 2 } else { 1 }, _ => "{prefix}{rng.below(choices)}")
 }
 
 pub fn Tangle.load(self) -> Farm {
   var transfers = List<Text>(), runs = List<Text>(), inspections = List<Text>()
-  for Made { name, kind, parents, runs: batch_runs, bags } in @made {
+  for batch in @made {
+    Made { name, kind, parents, runs: batch_runs, bags, .. } = batch
     count = bags.spoiled + bags.healthy + bags.unknown
     if parents.is_empty() { transfers.push("2026-03-01,,{name},{kind},{count}") }
-    for parent in parents { transfers.push("2026-03-01,{parent},{name},{kind},{count}") }
+    for (parent, date) in batch.transfers() {
+      transfers.push("{date},{parent},{name},{kind},{count}")
+    }
+
     for run in batch_runs { runs.push("2026-03-01,{run},{name}") }
     if kind == "bags" {
       inspections.push("2026-04-01,{name},{bags.healthy},{bags.spoiled}")
@@ -104,19 +158,58 @@ pub fn Tangle.load(self) -> Farm {
   )
 }
 
+// A source is a name, or a name and a date as in "C0 from 2026-03-02".
 pub fn Tangle.sources(self) -> List<Text> {
-  Set.of(@made.flat_map(batch => batch.runs + [batch.name])).keys()
+  var sources = Set.of(@made.flat_map(batch => batch.runs + [batch.name])).keys()
+  for batch in @made.filter(batch => batch.kind != "bags") {
+    dated = @days_of(batch.name).map(day => "{batch.name} from {day}")
+    for at in 1..dated.size {
+      if @evidence(dated[at]) != @evidence(dated[at - 1]) { sources.push(dated[at]) }
+    }
+  }
+
+  sources
+}
+
+// Returns the days on which a batch seeded anything, in order.
+pub fn Tangle.days_of(self, name: Str) -> List<Text> {
+  transfers = @made.flat_map(batch => batch.transfers()).filter(((parent, _)) => parent == name)
+  Set.of(transfers.map(((_, date)) => date)).keys().sorted()
+}
+
+// Returns a source's label without its noun, which is how a Tangle names it.
+pub fn without_noun(label: Str) -> Text {
+  label.trim_prefix("sterilizer ").trim_prefix("bag ").cut(' ').1 else panic("a label has a noun")
+}
+
+// Puts batches in the report's order, which is by their first transfers and then by name.
+pub fn Tangle.in_order(self, names: [Text]) -> List<Text> {
+  @made
+    .filter(batch => names.has(batch.name))
+    .sorted_by(batch => (batch.days.min() else 1, batch.name[..]))
+    .map(batch => batch.name)
 }
 
 pub fn Tangle.exposed(self, source: Str) -> Set<Text> {
+  name = source.cut_text(" from ").0
   var exposed = Set<Text>()
-  for Made { name, parents, runs, .. } in @made {
-    if name == source or runs.has(source) or parents.any(parent => exposed.has(parent)) {
-      exposed.add(name)
+  for batch in @made {
+    if batch.name == name
+        or batch.runs.has(name)
+        or not batch.carriers(source, exposed).is_empty() {
+      exposed.add(batch.name)
     }
   }
 
   exposed
+}
+
+// Returns the parents that would have passed a source's contamination on to this batch.
+pub fn Made.carriers(self, source: Str, exposed: Set<Text>) -> List<Text> {
+  (name, from) = source.cut_text(" from ")
+  passing = @transfers()
+    .filter(((parent, date)) => exposed.has(parent) and (parent != name or date >= (from else "")))
+  Set.of(passing.map(((parent, _)) => parent)).keys()
 }
 
 // Returns the inspected batches that a source exposed.
