@@ -2,9 +2,9 @@
 import ./bags { Tally }
 import ./ranking
 import ./report
-import ./tangled { Tangle }
+import ./tangled { Tangle, without_noun }
 
-// A row of a ranking. `label` is as in "sterilizer run R2", and `name` is its last word.
+// A row of a ranking. `label` is as in "sterilizer run R2", and `name` is that without its noun.
 data Row { rank: Text, label: Text, name: Text, verdict: Text, score: Text, counts: Text }
 
 // An outbreak's ranking, and the sections between it and the next outbreak's.
@@ -19,7 +19,7 @@ fn unwrapped(text: Str) -> Text { text.words().list().join(" ") }
 fn read_row(line: Str) -> Row {
   [rank, label, verdict, score, spoiled, healthy, unknown, ..] =
     cells(line) else panic("a short row")
-  name = label.cut_last(' ').1 else panic("a label has a noun and a name")
+  name = without_noun(label)
   Row { rank, label, name, verdict, score, counts: "{spoiled} {healthy} {unknown}" }
 }
 
@@ -54,13 +54,30 @@ fn in_words(bags: Tally) -> Text {
   "{bags.spoiled} spoiled, {bags.healthy} healthy, {bags.unknown} unknown."
 }
 
+// Returns the line that should follow a source's exposure table, if any.
+fn left_off(tangle: Tangle, source: Str) -> List<Text> {
+  batches = tangle.exposed(source.cut(' ').0).difference(tangle.exposed(source))
+  if batches.is_empty() { return [] }
+  noun = if batches.size == 1 { "batch" } else { "batches" }
+  ["Left off as earlier work: {batches.size} {noun}, with {in_words(tangle.bags_in(batches))}"]
+}
+
 fn check_exposure_list(tangle: Tangle, outbreak: Printed, suspect: Row) {
   exposed = tangle.exposed(suspect.name)
   list = outbreak.section("Exposed by {suspect.label}:") else panic("a suspect has no list")
-  table = list.lines()[2..].map(line => cells(line))
+  table = list.lines()[2..2 + exposed.size].map(line => cells(line))
+  expect list.lines()[2 + exposed.size..].map(line => "{line}") == left_off(tangle, suspect.name)
   expect table.map(row => row[0]).sorted() == exposed.keys().sorted()
   for row in table.filter(row => row[1] == "bags") {
     expect row[3..6].join(" ") == counts(tangle.bags_in(Set.of([row[0]])))
+  }
+
+  for row in table {
+    batch = tangle.made.first_where(made => made.name == row[0]) else panic("a row has no batch")
+    parents = row[row.size - 1].split_text(", ")
+      .filter_map(route => route.strip_prefix("from "))
+      .map(name => "{name}")
+    expect parents == tangle.in_order(batch.carriers(suspect.name, exposed))
   }
 
   bags = tangle.bags_in(exposed)
@@ -75,9 +92,14 @@ fn names_to_pull(text: Str) -> List<Text> {
   words.filter(word => word != "and" and not word.ends_with(":"))
 }
 
+fn made_up(seed: Int, is_dated: Bool) -> Tangle {
+  if is_dated { Tangle.dated(seed) } else { Tangle(seed) }
+}
+
 test "each suspect's list has all that it exposed, and the list to pull has them all" {
+  is_dated = each(false, true)
   for seed in 0..300 {
-    tangle = Tangle(seed)
+    tangle = made_up(seed, is_dated)
     text = report.trace(tangle.load())
     var to_pull = Set<Text>()
     for outbreak in read_outbreaks(text) {
@@ -96,8 +118,9 @@ test "each suspect's list has all that it exposed, and the list to pull has them
 }
 
 test "every spoiled bag is in the summary, and is either to be pulled or counted at the end" {
+  is_dated = each(false, true)
   for seed in 0..300 {
-    tangle = Tangle(seed)
+    tangle = made_up(seed, is_dated)
     text = report.trace(tangle.load())
     everything = Set.of(tangle.made.map(batch => batch.name))
     expect unwrapped(text).cut(':').1?.starts_with(" {in_words(tangle.bags_in(everything))}")
@@ -109,9 +132,13 @@ test "every spoiled bag is in the summary, and is either to be pulled or counted
   }
 }
 
-// Farms of both shapes, half of them with so few spoiled bags that they often have only leads.
-fn varied_farm(seed: Int) -> Tangle {
-  var tangle = if seed % 2 == 0 { Tangle(seed) } else { Tangle.crossed(seed) }
+fn any_shape(seed: Int, is_dated: Bool) -> Tangle {
+  if is_dated or seed % 2 == 0 { made_up(seed, is_dated) } else { Tangle.crossed(seed) }
+}
+
+// Half of these farms have so few spoiled bags that they often have only leads.
+fn varied_farm(seed: Int, is_dated: Bool) -> Tangle {
+  var tangle = any_shape(seed, is_dated)
   if seed % 4 >= 2 {
     for edit batch in tangle.made { batch.bags.spoiled = min(batch.bags.spoiled, 2) }
   }
@@ -130,8 +157,9 @@ fn spoiled_count(paragraph: Str) -> Int {
 }
 
 test "each spoiled bag is counted exactly once below the summary" {
+  is_dated = each(false, true)
   for seed in 0..1000 {
-    tangle = varied_farm(seed)
+    tangle = varied_farm(seed, is_dated)
     text = report.trace(tangle.load())
     spoiled = tangle.made.filter(batch => batch.bags.spoiled > 0).map(batch => batch.name)
     var counted = List<Text>()
@@ -176,8 +204,9 @@ fn exposers(tangle: Tangle, outbreak: Printed, batch: Str) -> List<Row> {
 
 test "a tie lists the uninspected bags that part its suspects, unless they'd spoil either way" {
   var endings = Map<Text, Int>()
+  is_dated = each(false, true)
   for seed in 0..1000 {
-    tangle = varied_farm(seed)
+    tangle = varied_farm(seed, is_dated)
     text = report.trace(tangle.load())
     all = read_outbreaks(text)
     for outbreak in all {
@@ -192,7 +221,7 @@ test "a tie lists the uninspected bags that part its suspects, unless they'd spo
       })
 
       listed = notice.lines().filter(line => line.starts_with("  ")).map(line => cells(line)[0])
-      expect listed == helpful.sorted()
+      expect listed == tangle.in_order(helpful)
       ending = if telling.is_empty() {
         "No uninspected bags would settle it."
       } else if helpful.is_empty() {
@@ -225,8 +254,9 @@ fn Printed.causes(self) -> List<List<Text>> {
 
 test "sources with the same inspected bags are suspected together, and the report says so" {
   var partial_ties = 0
+  is_dated = each(false, true)
   for seed in 0..300 {
-    tangle = Tangle(seed)
+    tangle = made_up(seed, is_dated)
     for outbreak in read_outbreaks(report.trace(tangle.load())) {
       check_tie(tangle, outbreak)
       for one in outbreak.suspected() {
@@ -263,12 +293,64 @@ fn check_ranking(printed: Printed, scores: Map<Text, Int>) {
 }
 
 test "a ranking has true ranks, and the five best other sources with all that tie with them" {
+  is_dated = each(false, true)
   for seed in 0..300 {
-    records = (if seed % 2 == 0 { Tangle(seed) } else { Tangle.crossed(seed) }).load()
+    records = any_shape(seed, is_dated).load()
     printed = read_outbreaks(report.trace(records))
     for at, outbreak in ranking.outbreaks(records) {
       ranked = outbreak.suspects + outbreak.less_likely
-      check_ranking(printed[at], Map.of(ranked, one => (records.name(one.source), one.score)))
+      check_ranking(
+        printed[at],
+        Map.of(ranked, one => (without_noun(records.label(one.source)), one.score)),
+      )
+    }
+  }
+}
+
+fn Row.is_dated(self) -> Bool { @name.contains(" from ") }
+
+test "no earlier date with a suspect's inspected bags has work that isn't to be pulled" {
+  var verdicts = Map<Text, Int>()
+  for seed in 0..1000 {
+    tangle = varied_farm(seed, true)
+    text = report.trace(tangle.load())
+    to_pull = Set.of(names_to_pull(text))
+    for row in read_outbreaks(text).flat_map(outbreak => outbreak.suspected()) {
+      if not row.is_dated() { continue }
+      verdicts.increment(if text.contains("LEAD") { "lead" } else { row.verdict })
+      batch = row.name.cut(' ').0
+      for day in tangle.days_of(batch) {
+        other = "{batch} from {day}"
+        if tangle.evidence(other) == tangle.evidence(row.name) {
+          expect to_pull.has_all(tangle.exposed(other))
+        }
+      }
+    }
+  }
+
+  // These farms have to go on giving dated suspects, partial suspects and leads.
+  expect verdicts.size == 3 and verdicts.all((_, count) => count >= 20)
+}
+
+// Whether the dated sources come after all others, in their batches' order and then by date.
+fn has_dated_last(tangle: Tangle, sources: [Text]) -> Bool {
+  dated = tangle.in_order(tangle.made.map(batch => batch.name))
+    .flat_map(name => tangle.days_of(name).map(day => "{name} from {day}"))
+  sources.filter(source => not dated.has(source)) + dated.filter(source => sources.has(source))
+    == sources
+}
+
+test "dated sources come last among equal scores, and among the candidates for a cause" {
+  for seed in 0..1000 {
+    tangle = varied_farm(seed, true)
+    for outbreak in read_outbreaks(report.trace(tangle.load())) {
+      for _, tied in outbreak.ranking.group_by(row => row.score) {
+        expect has_dated_last(tangle, tied.map(row => row.name))
+      }
+
+      for cause in outbreak.causes() {
+        expect has_dated_last(tangle, cause.map(label => without_noun(label)))
+      }
     }
   }
 }

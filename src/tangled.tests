@@ -86,35 +86,43 @@ pub fn Tangle.crossed(seed: Int) -> Tangle {
 }
 
 // Transfers are on any of a few days, even before their parent was made, and a parent may seed a
-// batch twice. One source is at fault, often from a date, and a few other batches are spoiled too.
+// batch twice. One source is at fault, often from a date, and in most farms a run is too. A few
+// other batches are spoiled by chance.
 pub fn Tangle.dated(seed: Int) -> Tangle {
   var rng = random.new(seed), made = List<Made>()
-  cultures = rng.between(1, 3)
+  cultures = rng.between(1, 4)
   for n in 0..cultures {
     parents: List<Text> = if n > 0 and rng.chance(0.5) { ["C{rng.below(n)}"] } else { [] }
     made.push(Made { name: "C{n}", kind: "culture", parents })
   }
 
-  grains = rng.between(2, 7)
+  grains = rng.between(2, 10)
   for n in 0..grains {
     parents = one_or_two(edit rng, "C", cultures)
     made.push(Made { name: "G{n}", kind: "grain", parents, runs: ["R{rng.below(5)}"] })
   }
 
-  for n in 0..rng.between(3, 12) {
+  for n in 0..rng.between(4, 20) {
     clone: List<Text> = if n > 0 and rng.chance(0.15) { ["B{rng.below(n)}"] } else { [] }
     parents = clone + one_or_two(edit rng, "G", grains)
     healthy: Size = if rng.chance(0.25) { 0 } else { amounts[rng.below(amounts.size)] }
     bags = Tally { healthy, unknown: rng.between(1, 9) }
-    made.push(Made { name: "B{n}", kind: "bags", parents, runs: ["R{rng.below(5)}"], bags })
+    made.push(Made {
+      name: "B{n}",
+      kind: "bags",
+      parents,
+      runs: one_or_two(edit rng, "R", 8),
+      bags,
+    })
   }
 
   for edit batch in made { batch.days = batch.parents.map(_ => rng.between(1, 5)) }
   var tangle = Tangle { made }
   culprit = made[rng.below(cultures + 1)].name
-  contaminated = tangle.exposed("{culprit} from {march(rng.between(1, 4))}")
+  var contaminated = tangle.exposed("{culprit} from {march(rng.between(1, 4))}")
+  if rng.chance(0.75) { contaminated.add_all(tangle.exposed("R7")) }
   for edit batch in tangle.made {
-    chance = if contaminated.has(batch.name) { 0.9 } else { 0.15 }
+    chance = if contaminated.has(batch.name) { 0.9 } else { 0.2 }
     if batch.bags.healthy > 0 and rng.chance(chance) {
       batch.bags.spoiled = amounts[rng.below(amounts.size)]
     }
