@@ -1,6 +1,7 @@
 // Makes up whole farms, plants contamination in them, and checks what the program makes of their
 // files. What's exposed is worked out here from the rows, with none of the program's code.
 import random
+import time
 import ./farm { Farm }
 import ./ranking
 import ./records
@@ -180,4 +181,55 @@ test "more uninspected bags don't change any suspect or score" {
 
     expect scores(world.load()) == before
   }
+}
+
+fn week(n: Int) -> time.Date {
+  time.Date.of(2026, 1, 5)?.plus_days(7 * n) else panic("the week is in 2026")
+}
+
+// Three dishes each seed a lot of grain for 12 weeks, and each lot seeds two batches of bags. C0
+// goes bad in `bad_week`. The last two weeks' bags are too new to inspect, and a fifth of the
+// others are never inspected.
+fn make_weekly_world(seed: Int, bad_week: Int) -> World {
+  var rng = random.new(seed), world = World { made: [], culprits: ["C0"] }
+  for dish in 0..3 {
+    world.transfers.push("{week(0)},,C{dish},culture,")
+    for n in 0..12 {
+      grain = "G{dish}-{n}"
+      world.transfers.push("{week(n)},C{dish},{grain},grain,")
+      world.runs.push("{week(n)},Grain{n},{grain}")
+      for half in ["a", "b"] {
+        bags = "B{dish}-{n}{half}"
+        world.transfers.push("{week(n + 2)},{grain},{bags},bags,20")
+        world.runs.push("{week(n + 2)},Bags{n}{half},{bags}")
+        if n >= 10 or rng.chance(0.2) { continue }
+        chance = if dish == 0 and n >= bad_week { 0.3 + 0.6 * rng.float() } else { 0.03 }
+        spoiled = List.filled_by(20, _ => rng.chance(chance)).count(is_spoiled => is_spoiled)
+        world.inspections.push("{week(14)},{bags},{20 - spoiled},{spoiled}")
+      }
+    }
+  }
+
+  world
+}
+
+// With seed 30, the few early batches that were inspected each lost 2 of 20 bags, so the whole dish
+// ties with its dates.
+test "a dish that goes bad late is to be pulled with all its later work, but seldom its first" {
+  var pulled_whole = List<Int>()
+  for seed in 0..50 {
+    bad_week = 3 + seed % 6
+    loaded = make_weekly_world(seed, bad_week).load()
+    to_pull = ranking.outbreaks(loaded)
+      .flat_map(outbreak => outbreak.suspected().keys())
+      .flat_map(source => loaded.exposed_by(source))
+      .map(at => loaded.batches[at].name)
+    expect to_pull.has("C0")
+    if to_pull.has("G0-0") { pulled_whole.push(seed) }
+    for n in bad_week..12 {
+      expect ["G0-{n}", "B0-{n}a", "B0-{n}b"].all(name => to_pull.has(name))
+    }
+  }
+
+  expect pulled_whole == [30]
 }

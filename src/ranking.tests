@@ -284,6 +284,12 @@ test "each source of any set that fits nearly as well as the best is suspected" 
   expect seeds.filter(seed => misses_a_tie(Tangle(seed).load())) == [57]
 }
 
+test "with dated sources too, each source of a set that fits nearly as well is suspected" {
+  set_time_limit(120s)
+  seeds = List.filled_by(500, seed => seed)
+  expect seeds.filter(seed => misses_a_tie(Tangle.dated(seed).load())) == []
+}
+
 test "leads are scored on all that they exposed, and each that's close to the best is a suspect" {
   var compared = 0
   for seed in 0..500 {
