@@ -54,8 +54,20 @@ pub fn Source.spreads_by(self, parent: Size, seeding: Seeding) -> Bool {
 
 // Returns the sources that a trace tries.
 pub fn Farm.sources(self) -> List<Source> {
+  claim every source: Source {
+    result.has(source) == (@has(source) and if source is :dated(at, from) { @is_tried(at, from) })
+  }
+
   var sources = @whole_sources()
-  for at in 0..@batches.size { sources += @dated_sources(at) }
+  for next in 0..@batches.size {
+    invariant every source: Source {
+      sources.has(source)
+        == (@has(source) and if source is :dated(at, from) { at < next and @is_tried(at, from) })
+    }
+
+    sources += @dated_sources(next)
+  }
+
   sources
 }
 
@@ -74,17 +86,56 @@ fn Farm.whole_sources(self) -> List<Source> {
 // inspected batches as the previous one. Keeping the earliest of such days keeps uninspected work
 // on the list. The first day is the whole batch.
 fn Farm.dated_sources(self, at: Size) -> List<Source> {
+  require at < @batches.size
+  claim every source: Source {
+    result.has(source)
+      == (source is :dated(batch, from) and batch == at and @has(source) and @is_tried(at, from))
+  }
+
   days = Set.of(@batches[at].seeded.map(seeding => seeding.date)).keys().sorted()
   if days.size < 2 or not @batches[at].kind.can_be_dated { return [] }
 
+  prove days.strictly_sorted((a, b) => a < b)
+  prove every day: time.Date { days.has(day) == @seeded_on(at, day) }
   var sources = List<Source>(), previous = @evidence_about(:dated(at, days[0]))
   for next in 1..days.size {
+    invariant @evidence_about(:dated(at, days[next - 1])) returns _
+    invariant previous == @evidence_about(:dated(at, days[next - 1]))
+    invariant every source: Source {
+      sources.has(source)
+        == (source is :dated(batch, from)
+          and batch == at
+          and from <= days[next - 1]
+          and @is_tried(at, from))
+    }
+
     evidence = @evidence_about(:dated(at, days[next]))
+    prove every seeding in @batches[at].seeded {
+      seeding.date <= days[next - 1] or days[next] <= seeding.date
+    }
+
+    prove @seeded_on(at, days[next - 1]) and @seeded_on(at, days[next])
+    prove @is_tried(at, days[next]) == (evidence != previous)
     if evidence != previous { sources.push(:dated(at, days[next])) }
     previous = evidence
   }
 
   sources
+}
+
+// Whether the batch seeded something on this day and on an earlier one, and the latest of those
+// earlier days exposes other inspected batches.
+spec fn Farm.is_tried(self, at: Size, day: time.Date) -> Bool {
+  @has(:dated(at, day)) and @seeded_on(at, day) and any previous in @batches[at].seeded {
+    previous.date < day
+      and (every other in @batches[at].seeded { other.date <= previous.date or day <= other.date })
+      and @evidence_about(:dated(at, previous.date)) returns _
+      and @evidence_about(:dated(at, previous.date)) != @evidence_about(:dated(at, day))
+  }
+}
+
+spec fn Farm.seeded_on(self, at: Size, day: time.Date) -> Bool {
+  at < @batches.size and any seeding in @batches[at].seeded { seeding.date == day }
 }
 
 pub fn Farm.has(self, source: Source) -> Bool {
@@ -213,6 +264,110 @@ pub fn Farm.exposed_by(self, source: Source) -> List<Size> {
   }
 
   exposed
+}
+
+// An earlier date never lists less than a later one, and the whole batch lists all that any does.
+pub proof fn earlier_dates_list_more(
+  records: Farm,
+  at: Size,
+  earlier: time.Date,
+  later: time.Date,
+) {
+  require records.has(:dated(at, later)), earlier <= later
+  claim every batch in records.exposed_by(:dated(at, later)) {
+    records.exposed_by(:dated(at, earlier)).has(batch)
+  }
+
+  claim every batch in records.exposed_by(:dated(at, later)) {
+    records.exposed_by(:batch(at)).has(batch)
+  }
+
+  lists_within(
+    records,
+    at,
+    later,
+    records.exposed_by(:dated(at, later)),
+    records.exposed_by(:dated(at, earlier)),
+  )
+  lists_within(
+    records,
+    at,
+    later,
+    records.exposed_by(:dated(at, later)),
+    records.exposed_by(:batch(at)),
+  )
+}
+
+// Whatever other date fits the same inspected batches as one that's tried, it lists nothing more.
+// So uninspected work isn't left off.
+pub proof fn tried_dates_list_the_most(
+  records: Farm,
+  at: Size,
+  tried: time.Date,
+  other: time.Date,
+) {
+  require records.has(:dated(at, tried)), records.sources().has(:dated(at, tried))
+  require records.evidence_about(:dated(at, other)) == records.evidence_about(:dated(at, tried))
+  claim every batch in records.exposed_by(:dated(at, other)) {
+    records.exposed_by(:dated(at, tried)).has(batch)
+  }
+
+  prove every previous in records.batches[at].seeded {
+    if other <= previous.date and previous.date < tried {
+      records.evidence_about(:dated(at, previous.date)) == records.evidence_about(:dated(at, tried))
+    }
+  } by {
+    dates_between_fit_too(records, at, other, previous.date, tried)
+  }
+
+  prove every seeding in records.batches[at].seeded {
+    seeding.date < other or tried <= seeding.date
+  }
+
+  lists_within(
+    records,
+    at,
+    other,
+    records.exposed_by(:dated(at, other)),
+    records.exposed_by(:dated(at, tried)),
+  )
+}
+
+// If two dates fit the same inspected batches, so does any between them.
+proof fn dates_between_fit_too(
+  records: Farm,
+  at: Size,
+  first: time.Date,
+  middle: time.Date,
+  last: time.Date,
+) {
+  require records.has(:dated(at, first)), first <= middle, middle <= last
+  require records.evidence_about(:dated(at, first)) == records.evidence_about(:dated(at, last))
+  claim records.evidence_about(:dated(at, middle)) == records.evidence_about(:dated(at, last))
+
+  earlier_dates_list_more(records, at, first, middle)
+  earlier_dates_list_more(records, at, middle, last)
+  same_members_sorted(
+    records.evidence_about(:dated(at, middle)),
+    records.evidence_about(:dated(at, last)),
+    (a, b) => a < b,
+  )
+}
+
+// What came from a dated source is within any list that has its batch and follows its transfers.
+proof fn lists_within(records: Farm, at: Size, from: time.Date, list: [Size], wider: [Size]) {
+  require records.all_come_from(:dated(at, from), list), wider.has(at)
+  require every batch in wider {
+    batch < records.batches.size and every seeding in records.batches[batch].seeded {
+      is_earlier_work(:dated(at, from), batch, seeding) or wider.has(seeding.child)
+    }
+  }
+
+  claim every batch in list { wider.has(batch) }
+
+  if list.size > 0 {
+    lists_within(records, at, from, list[..list.size - 1], wider)
+  }
 }
 
 // Returns the inspected batches that a source would have exposed, in the farm's order. They're all
