@@ -320,10 +320,6 @@ pub proof fn tried_dates_list_the_most(
     dates_between_fit_too(records, at, other, previous.date, tried)
   }
 
-  prove every seeding in records.batches[at].seeded {
-    seeding.date < other or tried <= seeding.date
-  }
-
   lists_within(
     records,
     at,
