@@ -104,9 +104,9 @@ Proved:
   lines, which rows count as blank, that a record says what its cells say, and the wording and line
   of a problem are only tested.
 - **Linking.** Unless the records are refused, no two batches share a name, and no two runs do.
-  Every transfer from a batch is a link, every run row is in its run's load, and there are no other
-  links or loads. That sound records are accepted, and that loops and clashing run dates are
-  refused, is only tested.
+  Every transfer from a batch is a link with its own row's date, every run row is in its run's load,
+  and there are no other links or loads. That sound records are accepted, and that loops and clashing
+  run dates are refused, is only tested.
 - **Bags.** In an accepted farm, each batch has the counts of its own latest inspection, its other
   bags are unknown, and no earlier inspection found more spoiled. The check of one batch's
   inspections fails exactly if they exceed its size, disagree on one day, or have fewer spoiled than
@@ -114,19 +114,26 @@ Proved:
 - **Exposure.** A source's list has the source, or all that went through the run, and everything
   seeded from anything on the list. It has nothing else, and nothing twice. The bags of a list of
   batches are added up exactly.
+- **Dates.** A dated source's list is the same, except that it doesn't follow its own batch's
+  transfers from before the date. An earlier date never lists less than a later one, and the whole
+  batch lists all that any date does. The dated sources that `trace` starts from are exactly the days
+  described above, and no other date that fits the same inspected batches lists anything that such a
+  day doesn't. Reading `--from`, the "Reached" column, the line on earlier work and the order of
+  sources are only tested.
 - **Unknown bags** don't change a batch's points, or the loss rate that's estimated from a set of
   bags. A batch with no inspected bags has no points. That they change nothing in a whole ranking is
   only tested.
 - **Ties.** Of the sources that were scored for an outbreak, the suspects are exactly those within
-  100 points of the best. Any source on the farm that exposed the same inspected batches as a suspect
-  is a suspect too, with the same score. If it matches a partial suspect, it's a candidate for the
-  same cause. The proofs don't say that any outbreak is found, or that every close source is scored.
+  100 points of the best. Any run, batch or tried date that exposed the same inspected batches as a
+  suspect is a suspect too, with the same score. If it matches a partial suspect, it's a candidate
+  for the same cause. The proofs don't say that any outbreak is found, or that every close source is
+  scored.
 - **The report** has an exposure section for every suspect and partial suspect, and a section on the
   tie wherever there are several suspects or separate causes. The rows for an exposure table name
   each exposed batch once. The batches for TO PULL OR CHECK are exactly those that the suspects and
   partial suspects exposed. The proofs stop there. Turning those rows, batches and sections into the
-  printed text is only tested, by reading the reports of 300 made-up farms back against their
-  records.
+  printed text is only tested, by reading the reports of 600 made-up farms back against their
+  records. Half of those have transfers on different days.
 
 Only tested:
 - That healthy bags count against a source. It's proved that what a source would add to the blamed
@@ -134,13 +141,19 @@ Only tested:
   or how those sums become scores. On 300 made-up farms, a source that adds only healthy bags to
   another's never ranks above it, and ranks below it unless another outbreak exposed those bags.
 - Which sources are scored and blamed. On 200 made-up farms with one planted source, it ranked first,
-  alone or tied, on 198. On 200 with none, 2 raised an alarm.
+  alone or tied, on 198. On 200 with none, 2 raised an alarm. On 50 with a dish that went bad late,
+  the dish and all its later work were to be pulled on every one.
 - The search for the best set of sources, which can stop short. Against trying every set, it found
   the best on all of 1,000 made-up farms, and in 496 of 500 cases where sources overlap at random.
+  With transfers on different days, it found the best on 499 of another 500 farms.
 - The search for separate causes that fit nearly as well. Against trying every set, it left a source
-  unsuspected on 1 of those 1,000 farms.
+  unsuspected on 1 of those 1,500 farms.
 - That each spoiled bag is counted exactly once, and which bags a tie lists. Both are read back from
-  the reports of 1,000 made-up farms.
+  the reports of 2,000 made-up farms, half of them with transfers on different days.
 - The warnings and the exit codes.
-- Size. A farm of 62,000 batches and 2 million bags takes 1 to 15 seconds, or about a minute if it
-  has many thousands of outbreaks. slow/outbreaks.sh tries those.
+- Size. With no dated sources, a farm of 62,000 batches and 2 million bags takes 1 to 15 seconds, or
+  about a minute if it has many thousands of outbreaks. slow/outbreaks.sh tries those. If each of its
+  cultures and lots of grain seeded on about five days, it takes up to three times as long, as timed
+  by hand. A farm of 10,000 batches whose three cultures each seeded grain on 500 days takes 1 to 12
+  seconds, and test/many_dates.sh tries one. If a fifth or more of its batches went bad by
+  themselves, it can take half a minute.
