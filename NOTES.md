@@ -1,7 +1,12 @@
 # Notes
 
 ## Open questions
-None.
+- The `--since` ticket gives an old outbreak one source, but a tie has several, and rule 5 says that
+  the report names them all and says so. The rule is kept, so an old tie's paragraph names every
+  suspect and separate cause, and can run to several lines. Is that short enough?
+- The ticket keeps the closing paragraphs as they are. One of them begins "No bags outside that list
+  were inspected", and means all that any suspect exposed, though `--since` may have shortened that
+  list or left it out. Should it be reworded?
 
 ## Rules that must always hold
 1. An exposure list has everything downstream of its source, including bags seeded from grain that
@@ -12,24 +17,32 @@ None.
 4. Healthy bags count against a source, so a culture isn't blamed just for being everyone's
    ancestor.
 5. When the records can't tell two sources apart, the report names both and says so. Among less
-   likely sources, which are shown or left out together, their shared rank is all that says so.
+   likely sources, which are shown or left out together, their shared rank is all that says so. The
+   rule holds for an old outbreak or lead too.
 6. A broken record is never skipped in silence.
 7. If the records are accepted, every line after the header that isn't blank was read as a record of
    its own. A line of empty cells is blank.
-8. Each spoiled bag is counted exactly once: in one heading, among the other spoiled bags that a
-   suspect exposed, or among the bags that no suspect exposed.
+8. Each spoiled bag is counted exactly once: in one heading or old outbreak's or lead's paragraph,
+   among the other spoiled bags that a suspect exposed, or among the bags that no suspect exposed.
 9. A batch that's left out of a tie's list is still on its exposure lists and under TO PULL OR CHECK.
 10. An earlier date never lists less than a later one, and the whole batch lists all that any date
     does.
 11. Uninspected work is never left off because a later date fits the same inspected bags.
+12. `--since` changes no score, verdict or count.
+13. `--since` never takes a batch made on or after its date off TO PULL OR CHECK.
+14. Without `--since`, nothing is old. If nothing is old, the report is the same as without it.
 
 ## Other rules
 - A batch that was split over two runs counts as wholly exposed to both.
 - Contamination only travels downstream. A suspect run doesn't expose the culture that seeded its
   grain, and a suspect batch doesn't expose the others in its run.
 - Any kind of batch can seed any other, as when a culture is cloned from a bag.
-- Dates pick the latest inspection, order the lists and raise warnings. They only limit exposure for a
-  dated source, and then only on the transfers out of its own batch.
+- Dates pick the latest inspection, order the lists, raise warnings and decide what's old. They only
+  limit exposure for a dated source, and then only on the transfers out of its own batch.
+- For `--since`, a batch was made on the day of its first transfer, even if it was seeded again or
+  inspected later. What partial suspects exposed counts toward whether an outbreak is old.
+- An old outbreak still keeps the batches that it surely exposed out of another's list of bags to
+  inspect.
 - If one batch seeded another on several days, each is a day on which it seeded something. A dated
   source exposes the other if any of them is on or after its date, and "Reached" names it once.
 - The more sources exposed an inspected batch, the more evidence it takes to blame one. Dated sources
