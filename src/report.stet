@@ -1,4 +1,5 @@
 // Writes the report of the trace command.
+import time
 import unicode
 import unicode/wrapping
 import ./bags { Tally }
@@ -18,30 +19,56 @@ const strays_shown = 10
 // Unexplained losses of more than one bag in this many get a warning.
 const worrying_one_in = 10
 
-pub fn trace(records: Farm) -> Text { sections(records, ranking.outbreaks(records)).join("\n") }
+// The farmer has dealt with everything that was made before `since`.
+pub fn trace(records: Farm, since: time.Date? = none) -> Text {
+  sections(records, ranking.outbreaks(records), since).join("\n")
+}
 
-fn sections(records: Farm, outbreaks: [Outbreak]) -> List<Text> {
+fn sections(records: Farm, outbreaks: [Outbreak], since: time.Date?) -> List<Text> {
   claim every outbreak in outbreaks {
-    tells_of(result, records, outbreak, surely_exposed(records, outbreaks))
+    if not is_old(records, outbreak, since) {
+      tells_of(result, records, outbreak, surely_exposed(records, outbreaks))
+    }
   }
 
-  claim if not at_risk(records, outbreaks).is_empty() {
-    result.has(at_risk_list(records, at_risk(records, outbreaks)))
+  claim if not at_risk(records, outbreaks, since).is_empty() {
+    result.has(at_risk_list(records, at_risk(records, outbreaks, since)))
   }
 
   likely_to_spoil = surely_exposed(records, outbreaks)
   var all: List<Text> = [summary(records, outbreaks)]
+  var old_paragraphs = List<Text>()
   for at, outbreak in outbreaks {
-    invariant every done in outbreaks[..at] { tells_of(all, records, done, likely_to_spoil) }
+    invariant every done in outbreaks[..at] {
+      if not is_old(records, done, since) { tells_of(all, records, done, likely_to_spoil) }
+    }
 
-    all += outbreak_sections(records, outbreak, at + 1, likely_to_spoil)
+    if is_old(records, outbreak, since) {
+      old_paragraphs.push(old_paragraph(records, outbreak))
+    } else {
+      all += outbreak_sections(records, outbreak, at + 1 - old_paragraphs.size, likely_to_spoil)
+    }
   }
 
-  to_pull = at_risk(records, outbreaks)
+  to_pull = at_risk(records, outbreaks, since)
   if not to_pull.is_empty() { all.push(at_risk_list(records, to_pull)) }
-  left_over = in_no_heading(records, outbreaks, to_pull)
+  all + old_paragraphs + closing_paragraphs(records, outbreaks)
+}
+
+// Whether every batch that the outbreak or lead would put on the list to pull was made before
+// `since`.
+fn is_old(records: Farm, outbreak: Outbreak, since: time.Date?) -> Bool {
+  date = since else return false
+  exposed_in(records, outbreak).all(at => records.batches[at].date < date)
+}
+
+// Accounts for the spoiled bags that no heading counts. Old outbreaks explain bags like any other.
+fn closing_paragraphs(records: Farm, outbreaks: [Outbreak]) -> List<Text> {
+  exposed = at_risk(records, outbreaks, since: none)
+  left_over = in_no_heading(records, outbreaks, exposed)
+  var all = List<Text>()
   if not left_over.is_empty() { all.push(other_spoiled(records, left_over)) }
-  if records.tally().spoiled > 0 { all.push(elsewhere(records, to_pull)) }
+  if records.tally().spoiled > 0 { all.push(elsewhere(records, exposed)) }
   all
 }
 
@@ -77,19 +104,24 @@ spec fn tells_of(
 }
 
 // Returns the batches to pull or check.
-fn at_risk(records: Farm, outbreaks: [Outbreak]) -> Set<Size> {
-  // It has all that any suspect or partial suspect exposed, and nothing else.
+fn at_risk(records: Farm, outbreaks: [Outbreak], since: time.Date?) -> Set<Size> {
+  // It has all that any suspect or partial suspect exposed, unless its outbreak is old, and nothing
+  // else.
   claim every at: Size {
-    result.has(at) == any outbreak in outbreaks { puts_at_risk(records, outbreak, at) }
+    result.has(at) == any outbreak in outbreaks {
+      not is_old(records, outbreak, since) and puts_at_risk(records, outbreak, at)
+    }
   }
 
   var batches = Set<Size>()
   for next, outbreak in outbreaks {
     invariant every at: Size {
-      batches.has(at) == any done in outbreaks[..next] { puts_at_risk(records, done, at) }
+      batches.has(at) == any done in outbreaks[..next] {
+        not is_old(records, done, since) and puts_at_risk(records, done, at)
+      }
     }
 
-    batches.add_all(exposed_in(records, outbreak))
+    if not is_old(records, outbreak, since) { batches.add_all(exposed_in(records, outbreak)) }
   }
 
   batches
@@ -136,8 +168,6 @@ fn summary(records: Farm, outbreaks: [Outbreak]) -> Text {
 }
 
 fn heading(records: Farm, outbreak: Outbreak, number: Int) -> Text {
-  spoiled =
-    records.tally_of(outbreak.spoiled_batches).spoiled.with_noun("spoiled bag", "spoiled bags")
   title = if outbreak.strength is :weak { "LEAD" } else { "OUTBREAK" }
   evidence = match outbreak.strength {
     :strong => "strong evidence"
@@ -145,9 +175,26 @@ fn heading(records: Farm, outbreak: Outbreak, number: Int) -> Text {
     :weak => "weak evidence, which could be chance"
   }
 
-  paragraph(
-    "{title} {number} ({evidence}): {spoiled} in {names(records, outbreak.spoiled_batches)}"
-  )
+  paragraph("{title} {number} ({evidence}): {spoiled_bags(records, outbreak)}")
+}
+
+fn spoiled_bags(records: Farm, outbreak: Outbreak) -> Text {
+  count = records.tally_of(outbreak.spoiled_batches).spoiled
+  "{count.with_noun("spoiled bag", "spoiled bags")} in {names(records, outbreak.spoiled_batches)}"
+}
+
+// However old it is, an outbreak isn't pinned on one of several sources that can't be told apart.
+fn old_paragraph(records: Farm, outbreak: Outbreak) -> Text {
+  title = if outbreak.strength is :weak { "Old lead" } else { "Old outbreak" }
+  suspects = any_of(records, outbreak.suspects.map(suspect => suspect.source))
+  var text = "{title}: {spoiled_bags(records, outbreak)}, pointing to {suspects}."
+  if outbreak.suspects.size > 1 { text += " The records can't tell them apart." }
+  for alternative in outbreak.alternatives {
+    causes = alternative.causes.map(cause => any_of(records, cause))
+    text += " {separate_causes_notice(records, alternative)} {causes.join("; ")}."
+  }
+
+  paragraph(text)
 }
 
 fn ranking_table(records: Farm, outbreak: Outbreak) -> Text {
@@ -264,17 +311,18 @@ fn tie(records: Farm, suspects: [Ranked], likely_to_spoil: Set<Size>) -> Text {
 }
 
 fn separate_causes(records: Farm, alternative: Alternative) -> Text {
+  causes: List<List<Text>> = alternative.causes.map(cause => [any_of(records, cause)])
+  paragraph(separate_causes_notice(records, alternative)) + indented_table(causes, [])
+}
+
+fn separate_causes_notice(records: Farm, alternative: Alternative) -> Text {
   replaced: Text = if alternative.replaced.size == 1 {
     "one source"
   } else {
     labels(records, alternative.replaced)
   }
 
-  causes: List<List<Text>> =
-    alternative.causes.map(cause => [cause.map(source => records.label(source)).join(" or ")])
-  paragraph(
-    "The records can't tell {replaced} from these {causes.size} separate causes, which together fit nearly as well:"
-  ) + indented_table(causes, [])
+  "The records can't tell {replaced} from these {alternative.causes.size} separate causes, which together fit nearly as well:"
 }
 
 fn at_risk_list(records: Farm, to_pull: Set<Size>) -> Text {
@@ -312,11 +360,11 @@ fn by_kind(records: Farm, batches: Set<Size>) -> List<(Kind, List<Size>)> {
   groups
 }
 
-// Returns the batches to pull whose spoiled bags no heading counts, such as those that two
+// Returns the exposed batches whose spoiled bags no heading counts, such as those that two
 // outbreaks share.
-fn in_no_heading(records: Farm, outbreaks: [Outbreak], to_pull: Set<Size>) -> List<Size> {
+fn in_no_heading(records: Farm, outbreaks: [Outbreak], exposed: Set<Size>) -> List<Size> {
   counted = Set.of(outbreaks.flat_map(outbreak => outbreak.spoiled_batches))
-  to_pull.difference(counted).keys().filter(at => records.batches[at].tally.spoiled > 0).sorted()
+  exposed.difference(counted).keys().filter(at => records.batches[at].tally.spoiled > 0).sorted()
 }
 
 fn other_spoiled(records: Farm, batches: [Size]) -> Text {
@@ -325,8 +373,8 @@ fn other_spoiled(records: Farm, batches: [Size]) -> Text {
 }
 
 // Accounts for the bags that no suspect exposed, which are what the suspects were compared with.
-fn elsewhere(records: Farm, to_pull: Set<Size>) -> Text {
-  others = List.filled_by(records.batches.size, at => Size(at)).filter(at => not to_pull.has(at))
+fn elsewhere(records: Farm, exposed: Set<Size>) -> Text {
+  others = List.filled_by(records.batches.size, at => Size(at)).filter(at => not exposed.has(at))
   tally = records.tally_of(others)
   if tally.inspected() == 0 {
     return paragraph(
@@ -371,6 +419,10 @@ fn names(records: Farm, batches: [Size]) -> Text {
 
 fn labels(records: Farm, sources: [Source]) -> Text {
   listed(sources.map(source => records.label(source)))
+}
+
+fn any_of(records: Farm, sources: [Source]) -> Text {
+  sources.map(source => records.label(source)).join(" or ")
 }
 
 // Joins items as in "a, b and c".

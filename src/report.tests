@@ -184,3 +184,34 @@ test "all the batches that two outbreaks share are named, in order and wrapped" 
     """
   expect trace(farm_of(own + clean_shelves + clean_shelves + both)).contains(expected)
 }
+
+// The shelves' bags were all made on 2026-03-01.
+fn words_since(shelves: [Shelf], date: Str) -> Text {
+  since = time.Date.parse(date) else panic("{date} isn't a date")
+  trace(farm_of(shelves), since).words().list().join(" ")
+}
+
+test "an outbreak is old from the day after its last batch was made" {
+  shelves = [shelf("C", "R1", 15, 5), shelf("C", "R2", 12, 8)] + clean_shelves
+  expect words_since(shelves, "2026-03-01") == words(shelves)
+  expect words_since(shelves, "2026-03-02")
+    == "80 bags: 27 spoiled, 53 healthy, 0 unknown. The spoiled bags point to 1 outbreak. Old outbreak: 27 spoiled bags in B0 and B1, pointing to culture C. Bags that no suspect exposed: 0 spoiled, 40 healthy, 0 unknown."
+}
+
+test "an old tie names each suspect, and says that they can't be told apart" {
+  shelves = [shelf("C", "R", 15, 5), shelf("C", "R", 12, 8)] + clean_shelves
+  expect words_since(shelves, "2026-03-02").contains(
+    "Old outbreak: 27 spoiled bags in B0 and B1, pointing to sterilizer run R or culture C. The records can't tell them apart. Bags"
+  )
+}
+
+test "an old outbreak names the separate causes that fit nearly as well" {
+  shelves = [shelf("C", "R1", 15, 5), shelf("C", "R2", 12, 8), shelf("C", "R3", 0, 15)]
+  expect words_since(shelves + clean_shelves, "2026-03-02").contains(
+    "pointing to culture C. The records can't tell one source from these 2 separate causes, which together fit nearly as well: sterilizer run R1 or bag batch B0; sterilizer run R2 or bag batch B1. Bags"
+  )
+}
+
+test "with no outbreak or lead, a date changes nothing" {
+  expect words_since(clean_shelves, "2026-03-02") == words(clean_shelves)
+}
