@@ -5,6 +5,7 @@ with the evidence for each, and lists the batches that each would have exposed.
 
     stet release -o out/moldtrace       # builds it
     out/moldtrace trace example         # the report for the records in example/
+    out/moldtrace trace example --since 2026-04-01    # if you've dealt with all made before then
     out/moldtrace exposed example R3    # all that one batch or run would have exposed
     out/moldtrace exposed example Oyster --from 2026-02-02    # if it went bad that day
 
@@ -63,12 +64,12 @@ read, and 3 if the output was lost.
 - If no source has enough evidence to rule out chance, the best are given as **leads**. Each is
   scored on all that it exposed. There are no leads beside an outbreak.
 
-Each suspect's exposed batches are listed, and the report ends with all of them together. For a less
-likely source, use `exposed`.
+Each suspect's exposed batches are listed, and the report ends with all of them together, unless
+the outbreak is [old](#old-outbreaks). For a less likely source, use `exposed`.
 
 Each spoiled bag is counted once below the summary. A heading counts those that only its outbreak or
-lead explains. "Other spoiled bags that a suspect exposed" has the rest of those under TO PULL OR
-CHECK, such as in a batch that two outbreaks share. The last paragraph has those that no suspect
+lead explains. "Other spoiled bags that a suspect exposed" has the rest of those that any suspect
+exposed, such as in a batch that two outbreaks share. The last paragraph has those that no suspect
 exposed.
 
 Some sources can be missed:
@@ -94,6 +95,24 @@ cause, dated sources come last, in their batches' order and then by date.
 `exposed FOLDER NAME --from DATE` takes any date. After the batch's last transfer, it lists the batch
 alone. Runs and batches of bags have no dated sources, so it never lists one as the source, and exits
 with 2 if the name is nothing else.
+
+## Old outbreaks
+`trace FOLDER --since DATE` says that you've dealt with everything made before that day. A batch was
+made on the day in an exposure list's Date column. An outbreak or lead is **old** if every batch that
+it would put under TO PULL OR CHECK was made before DATE. It then puts nothing on that list, and gets
+only a short paragraph, which follows the list, or takes its place if it's empty:
+
+    Old outbreak: 26 spoiled bags in B1 and B2, pointing to sterilizer run R1.
+
+A lead's begins "Old lead:". If the records can't tell several suspects or separate causes apart, the
+paragraph names them all and says so:
+
+    Old outbreak: 22 spoiled bags in B4 and B5, pointing to sterilizer run R2 or culture Oyster-3 or
+    culture Oyster from 2026-02-02. The records can't tell them apart.
+
+The others are printed in full, with all their batches, however old, and are numbered from 1. Old and
+new each keep their order. All the records are still read and scored, so the summary and the closing
+paragraphs are the same as without the option, and still count the old outbreaks and their bags.
 
 ## What's proved, and what's tested
 The proofs follow a record from its file to the report. They cover the runs that finish.

@@ -7,7 +7,7 @@ import ./main
 const two_parents = embed "../test/dated/two_parents/"
 
 // Runs a test's commands on a machine that has these files in the folder "farm".
-fn with_farm(files: [(Str, [u8])], scene: fn()) {
+pub fn with_farm(files: [(Str, [u8])], scene: fn()) {
   scenarios.run(main.main, autostart: false, () => {
     for (name, contents) in files { write_file("farm/{name}", contents) }
     scene()

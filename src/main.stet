@@ -17,16 +17,23 @@ import ./warnings
 //   inspections.csv  date,batch,healthy,spoiled
 // A culture or grain can be suspected from a date, which leaves off its earlier work. trace tries
 // the days on which it seeded anything, and exposed takes any day as --from DATE.
+// trace --since DATE cuts an outbreak or lead down to a short paragraph, if all that it exposed was
+// made before that day.
 type Command =
-  | trace(folder: cli.File)  // rank the likely sources, and list what each exposed
+  | trace(folder: cli.File, Trace)  // rank the likely sources, and list what each exposed
   // list all that one batch or run would have exposed
   | exposed(folder: cli.File, name: Text, Exposed)
+
+data Trace {
+  since: time.Date?,  // you've dealt with everything made before that day, as in 2026-03-31
+}
 
 data Exposed {
   from: time.Date?,  // for a culture or grain that went bad that day, as in 2026-03-31
 }
 
 Command is cli.Cli
+Trace is cli.Cli { since as "--since DATE" }
 Exposed is cli.Cli { from as "--from DATE" }
 
 type UnknownName { name: Text }
@@ -48,7 +55,7 @@ fn read_file(folder: Path, file: File) -> Text { io.read_text("{folder}/{file.fi
 
 fn answer(command: Command) -> Text {
   match command {
-    :trace(folder) => report.trace(load(folder.path()))
+    :trace(folder, options) => report.trace(load(folder.path()), options.since)
     :exposed(folder, name, options) => {
       linked = load(folder.path())
       var sources = linked.sources_named(name)

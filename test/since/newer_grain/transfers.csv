@@ -1,0 +1,12 @@
+date,from,to,kind,count
+2026-01-05,,Oyster,culture,
+2026-01-05,,Shiitake,culture,
+2026-01-12,Oyster,G1,grain,
+2026-01-12,Oyster,G2,grain,
+2026-01-12,Shiitake,G3,grain,
+2026-01-12,Shiitake,G4,grain,
+2026-04-06,Oyster,G5,grain,
+2026-02-02,G1,B1,bags,20
+2026-02-02,G2,B2,bags,20
+2026-02-02,G3,B3,bags,40
+2026-02-02,G4,B4,bags,40
