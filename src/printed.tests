@@ -1,8 +1,9 @@
 // Reads the printed report back as a farmer would, and checks it against the farm's rows.
+import time
 import ./bags { Tally }
 import ./ranking
 import ./report
-import ./tangled { Tangle, without_noun }
+import ./tangled { Tangle, march, without_noun }
 
 // A row of a ranking. `label` is as in "sterilizer run R2", and `name` is that without its noun.
 data Row { rank: Text, label: Text, name: Text, verdict: Text, score: Text, counts: Text }
@@ -353,4 +354,129 @@ test "dated sources come last among equal scores, and among the candidates for a
       }
     }
   }
+}
+
+fn trace_since(tangle: Tangle, day: Int) -> Text {
+  since = time.Date.parse(march(day)) else panic("the day is in March")
+  report.trace(tangle.load(), since)
+}
+
+fn made_since(tangle: Tangle, day: Int) -> Set<Text> {
+  Set.of(tangle.made.filter(batch => (batch.days.min() else 1) >= day).map(batch => batch.name))
+}
+
+// Returns the labels of the sources that have exposure lists. The ranking can lack one, if it's a
+// separate cause that exposed only another outbreak's spoiled bags.
+fn Printed.listed(self) -> List<Text> {
+  @sections
+    .filter_map(section => section.strip_prefix("Exposed by "))
+    .map(rest => "{rest.cut(':').0}")
+}
+
+fn Printed.exposed(self, tangle: Tangle) -> Set<Text> {
+  Set.of(@listed().flat_map(label => tangle.exposed(without_noun(label)).keys()))
+}
+
+// A report's sections, unwrapped. Each of `in_full` has one outbreak's, from its heading on.
+data Parts {
+  summary: Text,
+  in_full: List<List<Text>> = [],
+  old_paragraphs: List<Text> = [],
+  closing: List<Text> = [],
+}
+
+// Takes the numbers out of the headings, and checks them and the order of the parts.
+fn read_parts(text: Str) -> Parts {
+  sections = text.split_text("\n\n").map(section => unwrapped(section))
+  var parts = Parts { summary: sections[0] }, has_list = false
+  for section in sections[1..] {
+    if ["Other spoiled", "Bags that no", "No bags outside"].any(
+      start => section.starts_with(start)
+    ) {
+      parts.closing.push(section)
+      continue
+    }
+
+    expect parts.closing.is_empty()
+    if section.starts_with("Old ") {
+      parts.old_paragraphs.push(section)
+      continue
+    }
+
+    expect parts.old_paragraphs.is_empty() and not has_list
+    if section.starts_with("TO PULL") {
+      has_list = true
+    } else if section.starts_with("OUTBREAK") or section.starts_with("LEAD") {
+      (title, some(rest)) =
+        section.cut_text(" {parts.in_full.size + 1} (") else panic("a heading is misnumbered")
+      parts.in_full.push(["{title} ({rest}"])
+    } else {
+      parts.in_full[parts.in_full.size - 1].push(section)
+    }
+  }
+
+  expect has_list == not parts.in_full.is_empty()
+  parts
+}
+
+// Checks an old outbreak's paragraph against what's printed of it without a date.
+fn check_old_paragraph(paragraph: Str, heading: Str, outbreak: Printed) {
+  title = if heading.starts_with("LEAD") { "Old lead" } else { "Old outbreak" }
+  bags = heading.cut_text(": ").1 else panic("a heading has a colon")
+  suspects = outbreak.suspects().map(row => row.label).join(" or ")
+  var expected = "{title}: {bags}, pointing to {suspects}."
+  if outbreak.tie() is not none { expected += " The records can't tell them apart." }
+  for section in outbreak.sections {
+    (notice, some(causes)) = section.cut_text(":\n") else continue
+    if not unwrapped(notice).ends_with("fit nearly as well") { continue }
+    expected += " {unwrapped(notice)}: {causes.lines().map(line => line.trim()).join("; ")}."
+  }
+
+  expect paragraph == expected
+  expect outbreak.listed().all(label => paragraph.contains(label))
+}
+
+// Works out from the report without a date, and from the rows, what the report with one should be.
+fn check_since(tangle: Tangle, plain: Str, day: Int) -> Parts {
+  text = trace_since(tangle, day)
+  before = read_parts(plain)
+  after = read_parts(text)
+  var in_full = List<List<Text>>(), to_pull = Set<Text>(), old_count = 0
+  for at, outbreak in read_outbreaks(plain) {
+    if outbreak.exposed(tangle).has_any(made_since(tangle, day)) {
+      in_full.push(before.in_full[at])
+      to_pull.add_all(outbreak.exposed(tangle))
+    } else {
+      check_old_paragraph(after.old_paragraphs[old_count], before.in_full[at][0], outbreak)
+      old_count += 1
+    }
+  }
+
+  expect after.in_full == in_full and after.old_paragraphs.size == old_count
+  expect names_to_pull(text).sorted() == to_pull.keys().sorted()
+  expect after.summary == before.summary and after.closing == before.closing
+  if old_count == 0 { expect text == plain }
+
+  // Nothing that the farmer hasn't dealt with has come off the list.
+  newer = Set.of(names_to_pull(plain)).intersection(made_since(tangle, day))
+  expect Set.of(names_to_pull(text)).has_all(newer)
+  after
+}
+
+test "a date cuts down exactly the old outbreaks and leads, and changes nothing else" {
+  var reached = Map<Text, Int>()
+  for seed in 0..300 {
+    tangle = varied_farm(seed, seed % 5 > 0)
+    plain = report.trace(tangle.load())
+    for day in 1..=6 {
+      Parts { in_full, old_paragraphs, .. } = check_since(tangle, plain, day)
+      if old_paragraphs.size > 0 and in_full.size > 0 { reached.increment("old beside new") }
+      for sign in ["Old lead", "tell them apart", "separate causes"] {
+        if old_paragraphs.any(paragraph => paragraph.contains(sign)) { reached.increment(sign) }
+      }
+    }
+  }
+
+  // These farms have to go on reaching each of those cases.
+  expect reached.size == 4 and reached.all((_, count) => count >= 20)
 }

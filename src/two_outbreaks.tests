@@ -12,6 +12,7 @@ const shared_batch_report: Str = embed "../test/two_outbreaks/shared_batch.out"
 const one_left_out_report: Str = embed "../test/two_outbreaks/one_left_out.out"
 const all_left_out_report: Str = embed "../test/two_outbreaks/all_left_out.out"
 const two_ties_report: Str = embed "../test/two_outbreaks/two_ties.out"
+const one_old_report: Str = embed "../test/two_outbreaks/one_old.out"
 
 fn check(command: Str, files: Texts, expected: CommandResult) {
   scenarios.run(
@@ -97,4 +98,14 @@ test "a tie lists bags that only some of the other outbreak's suspects exposed" 
   var files = farm_with_b7()
   files.runs += "2026-03-01,R5,B1\n2026-03-01,R5,B2\n"
   check("trace farm", files, CommandResult { stdout: two_ties_report })
+}
+
+// B8 is newer than the rest, and Oyster exposed it. B9 was exposed by both outbreaks.
+test "an old outbreak still keeps bags off a tie's list, and those that it shares are to be pulled"
+    with scenarios {
+  var files = farm_with_b7()
+  files.transfers += "2026-03-09,G6,B8,bags,20\n2026-03-02,G3,B9,bags,20\n"
+  files.runs += "2026-03-01,R4,B8\n2026-03-01,R3,B9\n"
+  files.inspections += "2026-03-23,B9,1,19\n"
+  check("trace farm --since 2026-03-09", files, CommandResult { stdout: one_old_report })
 }
