@@ -30,5 +30,10 @@ found=$(grep -cE '^ +1  sterilizer run R(0|[0-9]+00) +suspect' out)
 [ "$found" = 100 ] || { echo "found $found of the 100 failed runs"; exit 1; }
 if grep -q '^Exposed by culture' out; then echo "a culture was blamed"; exit 1; fi
 
+# Everything was made on one day, so on the next every outbreak is old.
+"$PROGRAM" trace . --since 2026-01-02 > since
+[ "$(grep -c '^Old outbreak' since)" = "$(grep -c '^OUTBREAK' out)" ] || { echo "an outbreak was lost"; exit 1; }
+if grep -qE '^(OUTBREAK|TO PULL)' since; then echo "an old outbreak is in full"; exit 1; fi
+
 "$PROGRAM" exposed . C0 > out
 head -1 out | grep -qF '62,000 batches, with 2,000,000 bags'
