@@ -31,6 +31,14 @@ fn sections(records: Farm, outbreaks: [Outbreak], since: time.Date?) -> List<Tex
     }
   }
 
+  claim every outbreak in outbreaks {
+    if is_old(records, outbreak, since) { result.has(old_paragraph(records, outbreak)) }
+  }
+
+  // Whatever the date, the report begins and ends the same way.
+  claim result.first() == summary(records, outbreaks)
+  claim result.ends_with(closing_paragraphs(records, outbreaks))
+
   claim if not at_risk(records, outbreaks, since).is_empty() {
     result.has(at_risk_list(records, at_risk(records, outbreaks, since)))
   }
@@ -42,6 +50,12 @@ fn sections(records: Farm, outbreaks: [Outbreak], since: time.Date?) -> List<Tex
     invariant every done in outbreaks[..at] {
       if not is_old(records, done, since) { tells_of(all, records, done, likely_to_spoil) }
     }
+
+    invariant every done in outbreaks[..at] {
+      if is_old(records, done, since) { old_paragraphs.has(old_paragraph(records, done)) }
+    }
+
+    invariant all.first() == summary(records, outbreaks)
 
     if is_old(records, outbreak, since) {
       old_paragraphs.push(old_paragraph(records, outbreak))
@@ -58,8 +72,17 @@ fn sections(records: Farm, outbreaks: [Outbreak], since: time.Date?) -> List<Tex
 // Whether every batch that the outbreak or lead would put on the list to pull was made before
 // `since`.
 fn is_old(records: Farm, outbreak: Outbreak, since: time.Date?) -> Bool {
+  claim result
+    == (since is not none and every at: Size {
+      if puts_at_risk(records, outbreak, at) { is_dealt_with(records, at, since) }
+    })
+
   date = since else return false
   exposed_in(records, outbreak).all(at => records.batches[at].date < date)
+}
+
+spec fn is_dealt_with(records: Farm, at: Size, since: time.Date?) -> Bool {
+  since is some(date) and at < records.batches.size and records.batches[at].date < date
 }
 
 // Accounts for the spoiled bags that no heading counts. Old outbreaks explain bags like any other.
@@ -86,8 +109,8 @@ fn outbreak_sections(
   all + outbreak.suspected().keys().map(source => exposure.describe(records, source))
 }
 
-// Whether the sections have what each of the outbreak's suspects exposed, and if there are several,
-// the notice that the records can't tell them apart.
+// Whether the sections have the outbreak's ranking, what each of its suspects exposed, and if there
+// are several, the notice that the records can't tell them apart.
 spec fn tells_of(
   all: [Text],
   records: Farm,
@@ -97,6 +120,7 @@ spec fn tells_of(
   (every source: Source {
     if outbreak.has_suspect(source) { all.has(exposure.describe(records, source)) }
   })
+    and all.has(ranking_table(records, outbreak))
     and (outbreak.suspects.size < 2 or all.has(tie(records, outbreak.suspects, likely_to_spoil)))
     and every alternative in outbreak.alternatives {
       all.has(separate_causes(records, alternative))
@@ -110,6 +134,15 @@ fn at_risk(records: Farm, outbreaks: [Outbreak], since: time.Date?) -> Set<Size>
   claim every at: Size {
     result.has(at) == any outbreak in outbreaks {
       not is_old(records, outbreak, since) and puts_at_risk(records, outbreak, at)
+    }
+  }
+
+  // No date takes off a batch that was made on or after it, and with no date none is taken off.
+  claim every outbreak in outbreaks {
+    every at: Size {
+      if puts_at_risk(records, outbreak, at) and not is_dealt_with(records, at, since) {
+        result.has(at)
+      }
     }
   }
 
