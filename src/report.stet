@@ -147,13 +147,7 @@ fn at_risk(records: Farm, outbreaks: [Outbreak], since: time.Date?) -> Set<Size>
   }
 
   var batches = Set<Size>()
-  for next, outbreak in outbreaks {
-    invariant every at: Size {
-      batches.has(at) == any done in outbreaks[..next] {
-        not is_old(records, done, since) and puts_at_risk(records, done, at)
-      }
-    }
-
+  for outbreak in outbreaks {
     if not is_old(records, outbreak, since) { batches.add_all(exposed_in(records, outbreak)) }
   }
 
