@@ -147,12 +147,19 @@ Proved:
   suspect is a suspect too, with the same score. If it matches a partial suspect, it's a candidate
   for the same cause. The proofs don't say that any outbreak is found, or that every close source is
   scored.
-- **The report** has an exposure section for every suspect and partial suspect, and a section on the
-  tie wherever there are several suspects or separate causes. The rows for an exposure table name
-  each exposed batch once. The batches for TO PULL OR CHECK are exactly those that the suspects and
-  partial suspects exposed. The proofs stop there. Turning those rows, batches and sections into the
-  printed text is only tested, by reading the reports of 600 made-up farms back against their
-  records. Half of those have transfers on different days.
+- **The report** has, for each outbreak or lead that isn't old, its ranking, an exposure section for
+  every suspect and partial suspect, and a section on the tie wherever there are several suspects or
+  separate causes. The rows for an exposure table name each exposed batch once. The batches for TO
+  PULL OR CHECK are exactly those that these suspects and partial suspects exposed. The proofs stop
+  there. Turning those rows, batches and sections into the printed text is only tested, by reading
+  the reports of 600 made-up farms back against their records. Half of those have transfers on
+  different days.
+- **Old outbreaks.** An outbreak or lead is old exactly if there's a date, and all that its suspects
+  and partial suspects exposed was made before it. No date takes a batch that was made on or after it
+  off the list to pull. Each old one has a paragraph, and whatever the date, the same outbreaks give
+  the same summary and closing paragraphs. Reading `--since`, the day on which a batch was made, an
+  old paragraph's words, the order and numbering, and that the rest of the printed report is unchanged
+  are only tested, on 300 made-up farms with six dates each and in a few whole reports.
 
 Only tested:
 - That healthy bags count against a source. It's proved that what a source would add to the blamed
