@@ -115,57 +115,57 @@ new each keep their order. All the records are still read and scored, so the sum
 paragraphs are the same as without the option, and still count the old outbreaks and their bags.
 
 ## What's proved, and what's tested
-The proofs follow a record from its file to the report. They cover the runs that finish.
+The proofs cover the steps below, whenever the program finishes. **They don't show that the right
+source is blamed,** or that an outbreak is found at all. They also leave out both ends: reading the
+command line and the values in a row's cells, and turning the results into printed text.
 
 Proved:
-- **Reading.** Unless the files are refused, they're valid CSV, no cell holds a line break, and they
-  give as many records as they have rows that aren't blank. That those rows are then the file's
-  lines, which rows count as blank, that a record says what its cells say, and the wording and line
-  of a problem are only tested.
-- **Linking.** Unless the records are refused, no two batches share a name, and no two runs do.
-  Every transfer from a batch is a link with its own row's date, every run row is in its run's load,
-  and there are no other links or loads. That sound records are accepted, and that loops and clashing
-  run dates are refused, is only tested.
-- **Bags.** In an accepted farm, each batch has the counts of its own latest inspection, its other
-  bags are unknown, and no earlier inspection found more spoiled. The check of one batch's
-  inspections fails exactly if they exceed its size, disagree on one day, or have fewer spoiled than
-  before. That this failure is then reported is only tested.
+- **Reading.** No row is skipped. If the files are accepted, they're valid CSV, no cell holds a line
+  break, and there are as many records as rows below the headers that aren't blank. That each row is
+  one line of its file, and which rows count as blank, is only tested.
+- **Linking.** If the records are accepted, no two batches share a name, and no two runs do. What
+  seeded what on which day, and what went through each run, are exactly as the records say.
+- **Bags.** If the records are accepted, each batch has the counts of its latest inspection, its other
+  bags are unknown, and no earlier inspection found more spoiled. A batch's inspections fail their
+  check exactly if they count more bags than it has, disagree on one day, or have fewer spoiled than
+  before. That this then stops the trace is only tested.
 - **Exposure.** A source's list has the source, or all that went through the run, and everything
-  seeded from anything on the list. It has nothing else, and nothing twice. The bags of a list of
-  batches are added up exactly.
+  seeded from anything on the list. It has nothing else, and nothing twice. Its bags are added up
+  exactly.
 - **Dates.** A dated source's list is the same, except that it doesn't follow its own batch's
   transfers from before the date. An earlier date never lists less than a later one, and the whole
-  batch lists all that any date does. The dated sources that `trace` starts from are exactly the days
-  described above, and no other date that fits the same inspected batches lists anything that such a
-  day doesn't. Reading `--from`, the "Reached" column, the line on earlier work and the order of
-  sources are only tested.
+  batch lists all that any date does. `trace` starts from exactly the days described
+  [above](#dated-sources). Of all the dates that expose the same inspected batches, the one that it
+  tries lists the most.
 - **Unknown bags** don't change a batch's points, or the loss rate that's estimated from a set of
   bags. A batch with no inspected bags has no points. That they change nothing in a whole ranking is
   only tested.
 - **Ties.** Of the sources that were scored for an outbreak, the suspects are exactly those within
   100 points of the best. Any run, batch or tried date that exposed the same inspected batches as a
-  suspect is a suspect too, with the same score. If it matches a partial suspect, it's a candidate
-  for the same cause. The proofs don't say that any outbreak is found, or that every close source is
-  scored.
-- **The report** has, for each outbreak or lead that isn't old, its ranking, an exposure section for
-  every suspect and partial suspect, and a section on the tie wherever there are several suspects or
-  separate causes. The rows for an exposure table name each exposed batch once. The batches for TO
-  PULL OR CHECK are exactly those that these suspects and partial suspects exposed. The proofs stop
-  there. Turning those rows, batches and sections into the printed text is only tested, by reading
-  the reports of 600 made-up farms back against their records. Half of those have transfers on
-  different days.
-- **Old outbreaks.** An outbreak or lead is old exactly if there's a date, and all that its suspects
-  and partial suspects exposed was made before it. No date takes a batch that was made on or after it
-  off the list to pull. Each old one has a paragraph, and whatever the date, the same outbreaks give
-  the same summary and closing paragraphs. Reading `--since`, the day on which a batch was made, an
-  old paragraph's words, the order and numbering, and that the rest of the printed report is unchanged
-  are only tested, on 300 made-up farms with six dates each and in a few whole reports.
+  suspect is a suspect too, with the same score. One that matches a partial suspect in that way is a
+  partial suspect too. That every close source gets scored isn't proved.
+- **The report.** Each outbreak or lead that isn't old gets its ranking, an exposure list for every
+  suspect and partial suspect, and a notice if there's a tie or there are separate causes. An exposure
+  list has one row for each exposed batch. The batches for TO PULL OR CHECK are exactly those on these
+  lists.
+- **Old outbreaks.** An outbreak or lead is old exactly if all that its suspects and partial suspects
+  exposed was made before the `--since` date. With no date, nothing is old. A batch made on or after
+  the date is never taken off TO PULL OR CHECK. Each old one gets a paragraph, and the same outbreaks
+  give the same summary and closing paragraphs whatever the date. The day on which a batch was made,
+  and that `--since` changes no score or anything else in the report, are only tested.
 
 Only tested:
+- Reading the command line and each cell, that sound records are accepted, that loops and clashing run
+  dates are refused, and the wording and line of a problem.
+- All that's printed, including the order and numbering, the "Reached" column and the line on earlier
+  work. The reports of 600 made-up farms are read back against their records, half of them with
+  transfers on different days. `--since` is tried on 300 farms with six dates each, and in a few whole
+  reports.
 - That healthy bags count against a source. It's proved that what a source would add to the blamed
   ones is the sum of its unexplained batches' points, but not that healthy bags give negative points,
   or how those sums become scores. On 300 made-up farms, a source that adds only healthy bags to
   another's never ranks above it, and ranks below it unless another outbreak exposed those bags.
+  [REVIEWS.md](REVIEWS.md) has a farm whose culture is still wrongly blamed for several failed runs.
 - Which sources are scored and blamed. On 200 made-up farms with one planted source, it ranked first,
   alone or tied, on 198. On 200 with none, 2 raised an alarm. On 50 with a dish that went bad late,
   the dish and all its later work were to be pulled on every one.
@@ -182,4 +182,5 @@ Only tested:
   cultures and lots of grain seeded on about five days, it takes up to three times as long, as timed
   by hand. A farm of 10,000 batches whose three cultures each seeded grain on 500 days takes 1 to 12
   seconds, and test/many_dates.sh tries one. If a fifth or more of its batches went bad by
-  themselves, it can take half a minute.
+  themselves, it can take half a minute. [REVIEWS.md](REVIEWS.md) has one with ten cultures that
+  takes more than nine minutes.
