@@ -99,3 +99,113 @@ I read each item against its claims, their helpers and their callers, and found 
 "The proofs follow a record from its file to the report" said too much: no claim covers reading a
 cell, choosing whom to blame or printing. The section now opens with those gaps, and its rules are in
 plainer words. It also says that no claim covers the ranking being the same with `--since`.
+
+## 2027-01-06, a second review, at cb41998
+Two more bugs, numbered on from those above. The code hasn't changed since that review.
+
+### Bug 3: four runs are blamed, with no word that four cultures fit exactly as well
+Four cultures each seed two spoiled batches, and four runs each hold two of those eight. Each culture
+also seeded a batch that nobody has inspected, U1 to U4. Lion's bags are all healthy.
+
+    echo date,from,to,kind,count > transfers.csv
+    echo date,run,batch > runs.csv
+    echo date,batch,healthy,spoiled > inspections.csv
+    bags() {  # name, culture, run, and if it was inspected, "healthy,spoiled"
+      echo 2026-02-01,$2,$1,bags,20 >> transfers.csv
+      echo 2026-02-01,$3,$1 >> runs.csv
+      [ -z "$4" ] || echo 2026-03-01,$1,$4 >> inspections.csv
+    }
+    for c in C1 C2 C3 C4 Lion; do echo 2026-01-01,,$c,culture, >> transfers.csv; done
+    for i in 1 2 3 4; do
+      bags A$i C$i R$i 8,12
+      bags B$i C$i R$((i % 4 + 1)) 8,12
+      bags U$i C$i R5
+      bags L$i Lion R5 20,0
+    done
+    moldtrace trace .
+
+**The right answer** says that the records can't tell R1 to R4 from C1 to C4, and has the four cultures
+and U1 to U4 under TO PULL OR CHECK. Each side is four sources, and they exposed exactly the same
+inspected bags. SPEC.md says of shared ancestors and shared runs that "when the records can't tell them
+apart, the report says so", and README.md makes such causes partial suspects. README.md does admit that
+the search can miss one, but this is an exact tie, among 12 inspected batches.
+
+**The program** reports four outbreaks on "strong evidence", each with a run as its only suspect. It
+calls the cultures "less likely", and never says "can't tell". It leaves all four cultures, and their 80
+uninspected bags, off the list, with no warning:
+
+    TO PULL OR CHECK: all that any suspect exposed
+      bags: A1, A2, A3, A4, B1, B2, B3 and B4
+
+With three cultures and three runs, it lists them all. I also made farms with such a tie at random, 100
+of each size. It left off some culture's or run's uninspected bags on 65 with four cultures in two runs
+each, on 44 with six in three runs each, and on 99 with eight in three runs each.
+
+### Bug 4: uneven everyday losses move the blame from one failed run to everyone's ancestor
+Ten runs each hold three batches of 100 bags from Oyster. R1 fails, and loses 90 of each batch. In every
+other run, the batches lose 10, 20 and 30. R1 also held L1, from another culture, which is uninspected.
+
+    echo date,from,to,kind,count > transfers.csv
+    echo date,run,batch > runs.csv
+    echo date,batch,healthy,spoiled > inspections.csv
+    printf '2026-01-01,,%s,culture,\n' Oyster Lion >> transfers.csv
+    for r in $(seq 10); do for b in 1 2 3; do
+      spoiled=$((r == 1 ? 90 : 10 * b))
+      echo 2026-02-01,Oyster,B$r-$b,bags,100 >> transfers.csv
+      echo 2026-02-01,R$r,B$r-$b >> runs.csv
+      echo 2026-03-01,B$r-$b,$((100 - spoiled)),$spoiled >> inspections.csv
+    done; done
+    echo 2026-02-01,Lion,L1,bags,100 >> transfers.csv
+    echo 2026-02-01,R1,L1 >> runs.csv
+    moldtrace trace .
+
+**The right answer** suspects R1, and has L1 under TO PULL OR CHECK. R1 lost 90% of its inspected bags,
+and Oyster's others lost 20%, which is within what NOTES.md allows for ordinary losses. All that singles
+Oyster out is that it's the ancestor of every inspected bag, which SPEC.md and rule 4 of NOTES.md say
+isn't enough. Bug 1 breaks the same rule, but this takes only one failed run, and a large one.
+
+**The program** reports "strong evidence", with Oyster as the only suspect, and L1 is nowhere in the
+report. The last paragraph does say that there are no other bags to compare with.
+
+    1  culture Oyster      suspect      76320      810     2190        0
+    2  sterilizer run R1   less likely  41382      270       30      100  misses 540 spoiled, 2160 healthy
+
+If the other batches lose 20 each, every run and culture has the same totals as before, but R1 is the
+only suspect, and L1 is listed. On 50 random farms with no source at all, whose 40 batches of 100 bags
+each lost about 10% to 40%, the ancestor was the only suspect, on "strong evidence", on 31.
+
+### For the owner to decide
+I saw each of these, and each could hurt a user. None gets a warning.
+- **Bug 3's answer also comes with three cultures and three runs,** once each has more than 250
+  inspected batches. The tie is reported with 250 each, and not with 252. NOTES.md gives a limit of
+  500 between outbreaks, but the report doesn't say that it was reached.
+- **A look on the day of seeding can clear a run,** though mold has had no time to show. Add
+  `2026-03-16,B7,24,0` to example/inspections.csv. R2 is then "less likely", and G5 and B7 leave
+  TO PULL OR CHECK.
+- **A mild outbreak hides a severe one,** as README.md says. A culture loses a fifth of its bags, but all
+  40 that went through one run. That run is "less likely", and another culture's 40 uninspected bags
+  from it aren't listed.
+- **One large healthy batch clears a run that spoiled seven.** Of a run's ten lots of grain, each from
+  its own culture and each seeding 500 bags, seven lost every bag, one lost none and two are uninspected.
+  Nothing else on the farm is spoiled. The report gives seven separate outbreaks, and doesn't list the
+  run's 1,000 uninspected bags.
+- **A batch that's split over two runs can clear the failed one.** A run's two batches each lost 15 of
+  20, and its third, uninspected, is listed. Add to the run part of a batch of 100, of which 90 were
+  found healthy. The third batch leaves the list, though all 90 may have been in the other run.
+- **Recording each bag as a batch hides more than README.md's "about a tenth".** One run lost 80 of 400
+  bags, nine others lost 20 of 400 each, and there's a small outbreak elsewhere. The bad run is never
+  named. With the same bags in batches of 20, it's to be pulled.
+- **A batch's name can be used again,** months later, if its count is the same. The two become one
+  batch, with the first one's date, so `--since` calls the new outbreak old and lists nothing to pull.
+
+### What I tried that held
+- Ties in which each of 2 to 12 cultures went through every one of as many runs, directly or by way of
+  grain, with up to 19,000 batches. Both sides' uninspected bags were always listed.
+- 10,000 made-up farms of 3 to 14 weeks, with up to five planted sources, cultures cloned from bags,
+  grain seeded from grain, and two parents. None crashed, the spoiled bags always added up, and every
+  batch in a heading was listed to pull.
+- A folder reached through a link or `..`, or with an odd name, linked files, and a closed standard
+  output. Runs named `-80`, `help` and `--help`, a terminal's escape code in a name, blank rows around
+  the header, and other ways to write dates and counts.
+
+I didn't check README.md's list of what's proved again, since the issue said to skip that.
