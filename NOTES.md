@@ -1,12 +1,7 @@
 # Notes
 
 ## Open questions
-- The `--since` ticket gives an old outbreak one source, but a tie has several, and rule 5 says that
-  the report names them all and says so. The rule is kept, so an old tie's paragraph names every
-  suspect and separate cause, and can run to several lines. Is that short enough?
-- The ticket keeps the closing paragraphs as they are. One of them begins "No bags outside that list
-  were inspected", and means all that any suspect exposed, though `--since` may have shortened that
-  list or left it out. Should it be reworded?
+None.
 
 ## Rules that must always hold
 1. An exposure list has everything downstream of its source, including bags seeded from grain that

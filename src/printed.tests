@@ -390,9 +390,7 @@ fn read_parts(text: Str) -> Parts {
   sections = text.split_text("\n\n").map(section => unwrapped(section))
   var parts = Parts { summary: sections[0] }, has_list = false
   for section in sections[1..] {
-    if ["Other spoiled", "Bags that no", "No bags outside"].any(
-      start => section.starts_with(start)
-    ) {
+    if ["Other spoiled", "Bags that no", "The suspects"].any(start => section.starts_with(start)) {
       parts.closing.push(section)
       continue
     }

@@ -405,7 +405,7 @@ fn elsewhere(records: Farm, exposed: Set<Size>) -> Text {
   tally = records.tally_of(others)
   if tally.inspected() == 0 {
     return paragraph(
-      "No bags outside that list were inspected, so there's nothing to compare it with. A cause that isn't in the records, such as the room's air, would look the same."
+      "The suspects exposed every inspected bag, so there's nothing to compare them with. A cause that isn't in the records, such as the room's air, would look the same."
     )
   }
 

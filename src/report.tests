@@ -129,7 +129,7 @@ test "the list to pull has what each of the tied suspects exposed" {
 test "an ancestor that's blamed with no bags to compare comes with a warning" {
   report = words([shelf("C", "R1", 15, 5), shelf("D", "R2", 12, 8)])
   expect report.contains("1 culture Master suspect")
-    and report.contains("nothing to compare it with")
+    and report.contains("nothing to compare them with")
 }
 
 test "heavy losses all over the farm make their ancestor only a lead" {
@@ -143,7 +143,7 @@ test "heavy losses all over the farm make their ancestor only a lead" {
     "No source stands out from the farm's ordinary losses, so these are only leads."
   )
   expect report.contains("1 culture Master suspect")
-    and report.contains("nothing to compare it with")
+    and report.contains("nothing to compare them with")
 }
 
 test "heavy losses beside an outbreak are pointed out" {
@@ -214,4 +214,11 @@ test "an old outbreak names the separate causes that fit nearly as well" {
 
 test "with no outbreak or lead, a date changes nothing" {
   expect words_since(clean_shelves, "2026-03-02") == words(clean_shelves)
+}
+
+test "with no bags to compare, the report ends the same way with or without a list to pull" {
+  shelves = [shelf("C", "R1", 15, 5), shelf("D", "R2", 12, 8)]
+  expect each(words(shelves), words_since(shelves, "2026-03-02")).ends_with(
+    "The suspects exposed every inspected bag, so there's nothing to compare them with. A cause that isn't in the records, such as the room's air, would look the same."
+  )
 }
