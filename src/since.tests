@@ -33,6 +33,13 @@ test "one newer lot of grain keeps an outbreak in full, with all its batches" wi
   check_since(newer_grain, "2026-04-01")
 }
 
+// G9 and B4 were entered unseeded in March, and seeded in April. B6 was seeded on March 31.
+const seeded_later = embed "../test/since/seeded_later/"
+
+test "a batch that was seeded on or after the day keeps its outbreak in full" with scenarios {
+  check_since(seeded_later, "2026-04-01")
+}
+
 const dated_source = embed "../test/since/dated_source/"
 
 test "an old outbreak can have a dated source, and its paragraph is wrapped" with scenarios {
