@@ -1,4 +1,5 @@
 // Reads the printed report back as a farmer would, and checks it against the farm's rows.
+import random
 import time
 import ./bags { Tally }
 import ./ranking
@@ -361,8 +362,10 @@ fn trace_since(tangle: Tangle, day: Int) -> Text {
   report.trace(tangle.load(), since)
 }
 
-fn made_since(tangle: Tangle, day: Int) -> Set<Text> {
-  Set.of(tangle.made.filter(batch => (batch.days.min() else 1) >= day).map(batch => batch.name))
+// Returns the batches that have a row in transfers.csv from that day on.
+fn worked_on_since(tangle: Tangle, day: Int) -> Set<Text> {
+  newer = tangle.made.filter(batch => ((batch.days + batch.entered).max() else 1) >= day)
+  Set.of(newer.map(batch => batch.name))
 }
 
 // Returns the labels of the sources that have exposure lists. The ranking can lack one, if it's a
@@ -441,7 +444,7 @@ fn check_since(tangle: Tangle, plain: Str, day: Int) -> Parts {
   after = read_parts(text)
   var in_full = List<List<Text>>(), to_pull = Set<Text>(), old_count = 0
   for at, outbreak in read_outbreaks(plain) {
-    if outbreak.exposed(tangle).has_any(made_since(tangle, day)) {
+    if outbreak.exposed(tangle).has_any(worked_on_since(tangle, day)) {
       in_full.push(before.in_full[at])
       to_pull.add_all(outbreak.exposed(tangle))
     } else {
@@ -456,7 +459,7 @@ fn check_since(tangle: Tangle, plain: Str, day: Int) -> Parts {
   if old_count == 0 { expect text == plain }
 
   // Nothing that the farmer hasn't dealt with has come off the list.
-  newer = Set.of(names_to_pull(plain)).intersection(made_since(tangle, day))
+  newer = Set.of(names_to_pull(plain)).intersection(worked_on_since(tangle, day))
   expect Set.of(names_to_pull(text)).has_all(newer)
   after
 }
@@ -477,4 +480,16 @@ test "a date cuts down exactly the old outbreaks and leads, and changes nothing 
 
   // These farms have to go on reaching each of those cases.
   expect reached.size == 4 and reached.all((_, count) => count >= 20)
+}
+
+test "every row of a batch counts toward its age, with or without a parent" {
+  for seed in 0..100 {
+    var tangle = varied_farm(seed, seed % 5 > 0), rng = random.new(seed)
+    for edit batch in tangle.made {
+      if rng.chance(0.2) { batch.entered.push(rng.between(1, 7)) }
+    }
+
+    plain = report.trace(tangle.load())
+    for day in 1..=8 { _ = check_since(tangle, plain, day) }
+  }
 }

@@ -13,6 +13,8 @@ pub data Made {
   parents: List<Text> = [],
   // The day in March of each parent's transfer. If there are none, they're all on the first.
   days: List<Int> = [],
+  // The days in March of any further rows for the batch that name no parent.
+  entered: List<Int> = [],
   runs: List<Text> = [],
   bags: Tally = Tally {},
 }
@@ -151,6 +153,7 @@ pub fn Tangle.load(self) -> Farm {
     Made { name, kind, parents, runs: batch_runs, bags, .. } = batch
     count = bags.spoiled + bags.healthy + bags.unknown
     if parents.is_empty() { transfers.push("2026-03-01,,{name},{kind},{count}") }
+    for day in batch.entered { transfers.push("{march(day)},,{name},{kind},{count}") }
     for (parent, date) in batch.transfers() {
       transfers.push("{date},{parent},{name},{kind},{count}")
     }
