@@ -24,7 +24,7 @@ None.
     does.
 11. Uninspected work is never left off because a later date fits the same inspected bags.
 12. `--since` changes no score, verdict or count.
-13. `--since` never takes a batch made on or after its date off TO PULL OR CHECK.
+13. `--since` never takes a batch made or seeded on or after its date off TO PULL OR CHECK.
 14. Without `--since`, nothing is old. If nothing is old, the report is the same as without it.
 
 ## Other rules
@@ -34,8 +34,8 @@ None.
 - Any kind of batch can seed any other, as when a culture is cloned from a bag.
 - Dates pick the latest inspection, order the lists, raise warnings and decide what's old. They only
   limit exposure for a dated source, and then only on the transfers out of its own batch.
-- For `--since`, a batch was made on the day of its first transfer, even if it was seeded again or
-  inspected later. What partial suspects exposed counts toward whether an outbreak is old.
+- For `--since`, every row of transfers.csv counts, even one with an empty `from`. The dates of runs
+  and inspections don't. What partial suspects exposed counts toward whether an outbreak is old.
 - An old outbreak still keeps the batches that it surely exposed out of another's list of bags to
   inspect.
 - If one batch seeded another on several days, each is a day on which it seeded something. A dated

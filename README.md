@@ -97,10 +97,11 @@ alone. Runs and batches of bags have no dated sources, so it never lists one as 
 with 2 if the name is nothing else.
 
 ## Old outbreaks
-`trace FOLDER --since DATE` says that you've dealt with everything made before that day. A batch was
-made on the day in an exposure list's Date column. An outbreak or lead is **old** if every batch that
-it would put under TO PULL OR CHECK was made before DATE. It then puts nothing on that list, and gets
-only a short paragraph, which follows the list, or takes its place if it's empty:
+`trace FOLDER --since DATE` says that you've dealt with everything made and seeded before that day. An
+outbreak or lead is **old** if every transfer into every batch that it would put under TO PULL OR CHECK
+is dated before DATE. (An exposure list's Date column shows only a batch's first transfer.) It then puts
+nothing on that list, and gets only a short paragraph, which follows the list, or takes its place if
+it's empty:
 
     Old outbreak: 26 spoiled bags in B1 and B2, pointing to sterilizer run R1.
 

@@ -17,7 +17,9 @@ pub Seeding is Ordered
 pub data Batch {
   name: Text,
   kind: Kind,
+  // The days of the first and the last transfer into it, whether or not they name a parent.
   date: time.Date,
+  last_date: time.Date,
   // This is in order of child and then date. A child that was seeded on two days is here twice.
   seeded: List<Seeding> = [],
   // This is all zeros for a culture or grain.

@@ -3,7 +3,8 @@ import ./tangled { Tangle, march, without_noun }
 const day = time.Date.of(2026, 3, 1) else panic("that's a date")
 
 fn batch(kind: Kind, children: List<Size>) -> Batch {
-  Batch { name: "", kind, date: day, seeded: children.map(child => Seeding { child, date: day }) }
+  seeded = children.map(child => Seeding { child, date: day })
+  Batch { name: "", kind, date: day, last_date: day, seeded }
 }
 
 // A dish seeds two lots of grain, and the middle batch of bags gets spawn from both.

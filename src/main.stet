@@ -18,7 +18,7 @@ import ./warnings
 // A culture or grain can be suspected from a date, which leaves off its earlier work. trace tries
 // the days on which it seeded anything, and exposed takes any day as --from DATE.
 // trace --since DATE cuts an outbreak or lead down to a short paragraph, if all that it exposed was
-// made before that day.
+// made and seeded before that day.
 type Command =
   | trace(folder: cli.File, Trace)  // rank the likely sources, and list what each exposed
   // list all that one batch or run would have exposed

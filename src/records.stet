@@ -61,6 +61,11 @@ pub fn link(parsed: Rows) -> Farm {
     }
   }
 
+  // A batch's last date is that of the latest transfer into it.
+  claim if succeeds {
+    every batch in result.batches { is_last_date(batch.last_date, batch.name, parsed.transfers) }
+  }
+
   // Every inspection is of a batch of bags in the farm, and counts toward that batch alone.
   claim if succeeds {
     every row in parsed.findings {
@@ -82,6 +87,7 @@ pub fn link(parsed: Rows) -> Farm {
     fail Broken { problems: problems.sorted_by(problem => (Int(problem.file), problem.line)) }
   }
 
+  last_dates = last_dates_by_key(parsed.transfers)
   var batches = List<Batch>()
   for at, Transfer { batch, kind, date, .. } in register.first_transfers {
     invariant batches.size == at
@@ -92,7 +98,17 @@ pub fn link(parsed: Rows) -> Farm {
         and made.tally == tallies[i]
     }
 
-    batches.push(Batch { name: batch, kind, date, seeded: seeded[at], tally: tallies[at] })
+    invariant every made in batches { is_last_date(made.last_date, made.name, parsed.transfers) }
+
+    last_date = last_dates[name_key(batch)]
+    batches.push(Batch {
+      name: batch,
+      kind,
+      date,
+      last_date,
+      seeded: seeded[at],
+      tally: tallies[at],
+    })
   }
 
   Farm { batches, runs }
@@ -129,6 +145,37 @@ spec fn is_tally_of(tally: Tally, batch: Str, findings: [Finding]) -> Bool {
         }
       }
   }
+}
+
+spec fn is_last_date(date: time.Date, batch: Str, transfers: [Transfer]) -> Bool {
+  (any row in transfers { is_same_name(row.batch, batch) and row.date == date })
+    and every row in transfers {
+      if is_same_name(row.batch, batch) { row.date <= date }
+    }
+}
+
+// Returns the day of the latest transfer into each batch, by the key of its name.
+fn last_dates_by_key(transfers: [Transfer]) -> Map<Text, time.Date> {
+  claim are_last_dates(result, transfers)
+
+  var dates = Map<Text, time.Date>()
+  for next, row in transfers {
+    invariant are_last_dates(dates, transfers[..next])
+
+    key = name_key(row.batch)
+    if not dates.has(key) or dates[key] < row.date { dates[key] = row.date }
+  }
+
+  dates
+}
+
+spec fn are_last_dates(dates: Map<Text, time.Date>, transfers: [Transfer]) -> Bool {
+  (every key, date in dates {
+    any row in transfers { name_key(row.batch) == key and row.date == date }
+  })
+    and every row in transfers {
+      dates.get(name_key(row.batch)) is some(date) and row.date <= date
+    }
 }
 
 // Gives each batch its position in the farm.

@@ -19,7 +19,7 @@ const strays_shown = 10
 // Unexplained losses of more than one bag in this many get a warning.
 const worrying_one_in = 10
 
-// The farmer has dealt with everything that was made before `since`.
+// The farmer has dealt with everything that was made and seeded before `since`.
 pub fn trace(records: Farm, since: time.Date? = none) -> Text {
   sections(records, ranking.outbreaks(records), since).join("\n")
 }
@@ -69,8 +69,8 @@ fn sections(records: Farm, outbreaks: [Outbreak], since: time.Date?) -> List<Tex
   all + old_paragraphs + closing_paragraphs(records, outbreaks)
 }
 
-// Whether every batch that the outbreak or lead would put on the list to pull was made before
-// `since`.
+// Whether every transfer into every batch that the outbreak or lead would put on the list to pull
+// was before `since`.
 fn is_old(records: Farm, outbreak: Outbreak, since: time.Date?) -> Bool {
   claim result
     == (since is not none and every at: Size {
@@ -78,11 +78,11 @@ fn is_old(records: Farm, outbreak: Outbreak, since: time.Date?) -> Bool {
     })
 
   date = since else return false
-  exposed_in(records, outbreak).all(at => records.batches[at].date < date)
+  exposed_in(records, outbreak).all(at => records.batches[at].last_date < date)
 }
 
 spec fn is_dealt_with(records: Farm, at: Size, since: time.Date?) -> Bool {
-  since is some(date) and at < records.batches.size and records.batches[at].date < date
+  since is some(date) and at < records.batches.size and records.batches[at].last_date < date
 }
 
 // Accounts for the spoiled bags that no heading counts. Old outbreaks explain bags like any other.
@@ -137,7 +137,8 @@ fn at_risk(records: Farm, outbreaks: [Outbreak], since: time.Date?) -> Set<Size>
     }
   }
 
-  // No date takes off a batch that was made on or after it, and with no date none is taken off.
+  // No date takes off a batch that was made or seeded on or after it, and with no date none is
+  // taken off.
   claim every outbreak in outbreaks {
     every at: Size {
       if puts_at_risk(records, outbreak, at) and not is_dealt_with(records, at, since) {
