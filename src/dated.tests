@@ -102,7 +102,7 @@ test "an unknown name and broken records fail as they do without a date" with sc
 }
 
 // Each of these folders has a farm's records, and the report that they should give.
-fn check_trace(files: [(Str, [u8])]) {
+pub fn check_trace(files: [(Str, [u8])]) {
   report = files.first_where(file => file.0 == "trace.out") else panic("the folder has a report")
   with_farm(files, () => {
     expect run_command("trace farm") == CommandResult { stdout: report.1.utf8_lossy() }

@@ -3,7 +3,7 @@ import server/scenarios { CommandResult, run_command }
 import ./dated { with_farm }
 
 // Each of these folders has a farm's records, and the report that they should give since a date.
-fn check_since(files: [(Str, [u8])], date: Str) {
+pub fn check_since(files: [(Str, [u8])], date: Str) {
   report = files.first_where(file => file.0 == "{date}.out") else panic("the folder has a report")
   with_farm(files, () => {
     expect run_command("trace farm --since {date}")
