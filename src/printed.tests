@@ -9,8 +9,8 @@ import ./tangled { Tangle, march, without_noun }
 // A row of a ranking. `label` is as in "sterilizer run R2", and `name` is that without its noun.
 data Row { rank: Text, label: Text, name: Text, verdict: Text, score: Text, counts: Text }
 
-// An outbreak's ranking, and the sections between it and the next outbreak's.
-data Printed { ranking: List<Row>, sections: List<Text> = [] }
+// An outbreak's heading and ranking, and the sections between that and the next outbreak's.
+data Printed { heading: Text, ranking: List<Row>, sections: List<Text> = [] }
 
 fn cells(line: Str) -> List<Text> {
   line.split_text("  ").list().map(cell => "{cell.trim()}").filter(cell => not cell.is_empty())
@@ -27,9 +27,11 @@ fn read_row(line: Str) -> Row {
 
 fn read_outbreaks(text: Str) -> List<Printed> {
   var outbreaks = List<Printed>()
-  for section in text.split_text("\n\n") {
+  sections = text.split_text("\n\n").list()
+  for at, section in sections {
     if section.starts_with("  Rank") {
-      outbreaks.push(Printed { ranking: section.lines()[1..].map(line => read_row(line)) })
+      rows = section.lines()[1..].map(line => read_row(line))
+      outbreaks.push(Printed { heading: unwrapped(sections[at - 1]), ranking: rows })
     } else if not outbreaks.is_empty() {
       outbreaks[outbreaks.size - 1].sections.push(section)
     }
@@ -245,10 +247,13 @@ test "a tie lists the uninspected bags that part its suspects, unless they'd spo
   expect endings.size == 3 and endings.all((_, count) => count >= 5)
 }
 
-// Returns the labels of the candidates for each separate cause.
-fn Printed.causes(self) -> List<List<Text>> {
+const causes_ending = " separate causes, which together fit nearly as well:"
+const standouts_ending = " since the outbreak's other bags mostly stayed healthy:"
+
+// Returns the labels on each line of the notices that end in these words.
+fn Printed.lines_after(self, ending: Str) -> List<List<Text>> {
   @sections
-    .filter(section => unwrapped(section).contains(" separate causes, which together fit "))
+    .filter(section => unwrapped(section).contains(ending))
     .flat_map(notice => notice.lines().map(line => "{line}"))
     .filter(line => line.starts_with("  "))
     .map(line => line.trim().split_text(" or ").list().map(label => "{label}"))
@@ -268,7 +273,8 @@ test "sources with the same inspected bags are suspected together, and the repor
             outbreak.ranking.first_where(row => row.name == name) else panic("{name} is left out")
           expect (other.verdict, other.score) == (one.verdict, one.score)
           if one.verdict == "suspect" { continue }
-          expect outbreak.causes().any(cause => cause.has(one.label) and cause.has(other.label))
+          lines = outbreak.lines_after(causes_ending) + outbreak.lines_after(standouts_ending)
+          expect lines.any(line => line.has(one.label) and line.has(other.label))
           partial_ties += 1
         }
       }
@@ -350,7 +356,7 @@ test "dated sources come last among equal scores, and among the candidates for a
         expect has_dated_last(tangle, tied.map(row => row.name))
       }
 
-      for cause in outbreak.causes() {
+      for cause in outbreak.lines_after(causes_ending) {
         expect has_dated_last(tangle, cause.map(label => without_noun(label)))
       }
     }
@@ -421,15 +427,18 @@ fn read_parts(text: Str) -> Parts {
 }
 
 // Checks an old outbreak's paragraph against what's printed of it without a date.
-fn check_old_paragraph(paragraph: Str, heading: Str, outbreak: Printed) {
-  title = if heading.starts_with("LEAD") { "Old lead" } else { "Old outbreak" }
-  bags = heading.cut_text(": ").1 else panic("a heading has a colon")
+fn check_old_paragraph(paragraph: Str, outbreak: Printed) {
+  title = if outbreak.heading.starts_with("LEAD") { "Old lead" } else { "Old outbreak" }
+  bags = outbreak.heading.cut_text(": ").1 else panic("a heading has a colon")
   suspects = outbreak.suspects().map(row => row.label).join(" or ")
   var expected = "{title}: {bags}, pointing to {suspects}."
   if outbreak.tie() is not none { expected += " The records can't tell them apart." }
   for section in outbreak.sections {
     (notice, some(causes)) = section.cut_text(":\n") else continue
-    if not unwrapped(notice).ends_with("fit nearly as well") { continue }
+    if not [causes_ending, standouts_ending].any(ending => unwrapped(section).contains(ending)) {
+      continue
+    }
+
     expected += " {unwrapped(notice)}: {causes.lines().map(line => line.trim()).join("; ")}."
   }
 
@@ -448,7 +457,7 @@ fn check_since(tangle: Tangle, plain: Str, day: Int) -> Parts {
       in_full.push(before.in_full[at])
       to_pull.add_all(outbreak.exposed(tangle))
     } else {
-      check_old_paragraph(after.old_paragraphs[old_count], before.in_full[at][0], outbreak)
+      check_old_paragraph(after.old_paragraphs[old_count], outbreak)
       old_count += 1
     }
   }
@@ -492,4 +501,87 @@ test "every row of a batch counts toward its age, with or without a parent" {
     plain = report.trace(tangle.load())
     for day in 1..=8 { _ = check_since(tangle, plain, day) }
   }
+}
+
+test "however many runs fail, all that they held is to be pulled" {
+  for seed in 0..300 {
+    tangle = Tangle.broken_cooker(seed)
+    to_pull = Set.of(names_to_pull(report.trace(tangle.load())))
+    for batch in tangle.made.filter(batch => batch.bags.spoiled > batch.bags.healthy) {
+      expect to_pull.has_all(tangle.exposed(batch.runs[0]))
+    }
+  }
+}
+
+// Works out from the rows which runs stand out in an outbreak or lead, in order.
+fn runs_that_stand_out(tangle: Tangle, outbreak: Printed) -> List<Text> {
+  if outbreak.heading.starts_with("LEAD") { return [] }
+  in_heading = Set.of(words_after_colon(outbreak.heading))
+  Set.of(tangle.made.flat_map(batch => batch.runs)).keys().sorted().filter(run => {
+    bags = tangle.bags_in(tangle.exposed(run))
+    outbreak.suspects().all(row => row.name != run)
+      and tangle.bags_in(tangle.exposed(run).intersection(in_heading)).spoiled >= 5
+      and bags.spoiled > bags.healthy
+  })
+}
+
+// Checks an outbreak's notice of the runs that stand out, and returns which case it was.
+fn check_standouts(tangle: Tangle, outbreak: Printed) -> Text {
+  runs = runs_that_stand_out(tangle, outbreak)
+  others = Set.of(outbreak.suspects().flat_map(row => tangle.exposed(row.name).keys()))
+    .difference(Set.of(runs.flat_map(run => tangle.exposed(run).keys())))
+  Tally { spoiled, healthy, .. } = tangle.bags_in(others)
+  lines = outbreak.lines_after(standouts_ending)
+  if runs.is_empty() or spoiled + healthy < 10 or 3 * spoiled > healthy {
+    expect lines == []
+    return if runs.is_empty() {
+      "no run"
+    } else if 3 * spoiled > healthy {
+      "too spoiled"
+    } else {
+      "too few"
+    }
+  }
+
+  causes = outbreak.lines_after(causes_ending).flat_map(line => line)
+  groups = runs
+    .filter(run => not causes.has("sterilizer run {run}"))
+    .map(run => tangle.sources().filter(other => tangle.evidence(other) == tangle.evidence(run)))
+  expected = Set.of(groups.map(group => as_among_equal_scores(tangle, group))).keys()
+  expect lines.map(line => line.map(label => without_noun(label))) == expected
+
+  added = lines.flat_map(line => line)
+  expect outbreak.listed().ends_with(added)
+  expect outbreak.ranking.all(row => not added.has(row.label) or row.verdict == "partial suspect")
+  if added.is_empty() { return "already suspected" }
+  last_notice = outbreak.sections.last_where(section => section.starts_with("The records can't"))
+  expect last_notice?.contains(standouts_ending) == true
+  if causes.is_empty() { "added" } else { "added to separate causes" }
+}
+
+// Puts runs first, then batches, and then dated sources.
+fn as_among_equal_scores(tangle: Tangle, sources: [Text]) -> List<Text> {
+  runs = Set.of(tangle.made.flat_map(batch => batch.runs)).keys().sorted()
+  batches = tangle.in_order(tangle.made.map(batch => batch.name))
+  dated = batches.flat_map(name => tangle.days_of(name).map(day => "{name} from {day}"))
+  (runs + batches + dated).filter(source => sources.has(source))
+}
+
+test "exactly the runs that stand out from mostly healthy bags are added, with their look-alikes" {
+  set_time_limit(120s)
+  var reached = Map<Text, Int>()
+  for seed in 0..1000 {
+    tangle = if seed % 25 == 0 {
+      Tangle.broken_cooker(seed)
+    } else {
+      any_shape(seed, seed % 3 == 0)
+    }
+
+    for outbreak in read_outbreaks(report.trace(tangle.load())) {
+      reached.increment(check_standouts(tangle, outbreak))
+    }
+  }
+
+  // These farms have to go on reaching each case.
+  expect reached.size == 6 and reached.all((_, count) => count >= 3)
 }

@@ -133,6 +133,23 @@ pub fn Tangle.dated(seed: Int) -> Tangle {
   tangle
 }
 
+// Oyster's batches each have a run of their own, and every other run fails and loses most of its
+// bags. Each run also held a batch of Lion's, which nobody has inspected.
+pub fn Tangle.broken_cooker(seed: Int) -> Tangle {
+  var rng = random.new(seed)
+  var made = ["Oyster", "Lion"].map(name => Made { name, kind: "culture" })
+  for n in 0..rng.between(4, 30) {
+    size = rng.between(10, 20)
+    spoiled = if n % 2 == 0 { size - rng.below(3) } else { rng.below(2) }
+    runs: List<Text> = ["R{n}"]
+    bags = Tally { spoiled, healthy: size - spoiled }
+    made.push(Made { name: "B{n}", kind: "bags", parents: ["Oyster"], runs, bags })
+    made.push(Made { name: "L{n}", kind: "bags", parents: ["Lion"], runs, bags: Tally { unknown: 10 } })
+  }
+
+  Tangle { made }
+}
+
 pub fn march(day: Int) -> Text { "2026-03-{day.zero_pad(2)}" }
 
 // Returns the parent and the date of each transfer into the batch.
