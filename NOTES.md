@@ -26,6 +26,7 @@ None.
 12. `--since` changes no score, verdict or count.
 13. `--since` never takes a batch made or seeded on or after its date off TO PULL OR CHECK.
 14. Without `--since`, nothing is old. If nothing is old, the report is the same as without it.
+15. The rule for runs that stand out changes no score, and never takes a batch off TO PULL OR CHECK.
 
 ## Other rules
 - A batch that was split over two runs counts as wholly exposed to both.
@@ -59,5 +60,6 @@ None.
   sources and one set of narrower ones, but they aren't regrouped together.
 - A ranking has the sources that exposed any of its outbreak's contaminated batches. It shows the
   suspects and partial suspects among them, the five best of the others, and any that tie with those.
+  A partial suspect that isn't among them has its notice and its exposure list, but no row.
 - The report warns if more than 1 in 10 of the inspected bags that no suspect exposed are spoiled,
   and at least two are, or if none of those were inspected.

@@ -77,6 +77,30 @@ Some sources can be missed:
   be checked.
 - A source that spoils only about a tenth of its bags can pass for ordinary losses.
 
+## Runs that stand out
+One ancestor can outscore several failed runs, and the records can't always settle which is at fault.
+So a simple rule adds such runs as partial suspects. It changes no score, and isn't used for leads.
+- In an outbreak, a run **stands out** if its verdict there isn't "suspect", it exposed at least five of
+  the heading's spoiled bags, and more than half of all its inspected bags are spoiled.
+- Take the inspected bags that any source with the verdict "suspect" there exposed, and that no run that
+  stands out did. If there are at least ten, and at most a quarter are spoiled, each run that stands out
+  becomes a partial suspect. So does every source that exposed the same inspected bags as one.
+
+Those that weren't already partial suspects get a last notice, and the last exposure lists:
+
+    The records can't rule these out, since the outbreak's other bags mostly stayed healthy:
+      sterilizer run R1 or bag batch B1
+      sterilizer run R3 or bag batch B3
+
+The rule has limits:
+- It misses a failed run that lost half of its inspected bags or fewer, or that has fewer than five of
+  the heading's spoiled bags. That run's losses then count among the other bags.
+- It adds no run if fewer than ten other bags were inspected, or more than a quarter of them are
+  spoiled. One bag can make that difference.
+- It only starts from runs, so it doesn't find several bad lots of grain under one ancestor.
+- It can add sound runs, if a bad culture spoiled some of its batches and spared the rest.
+- The ancestor is still ranked first, and all that it exposed is still to be pulled or checked.
+
 ## Dated sources
 A culture or a lot of grain can go bad partway through its life. "culture Oyster from 2026-02-02"
 exposes Oyster itself, each batch that it seeded on or after that day, going by the date on that
@@ -110,6 +134,8 @@ paragraph names them all and says so:
 
     Old outbreak: 22 spoiled bags in B4 and B5, pointing to sterilizer run R2 or culture Oyster-3 or
     culture Oyster from 2026-02-02. The records can't tell them apart.
+
+It ends with the notice of any runs that stand out.
 
 The others are printed in full, with all their batches, however old, and are numbered from 1. Old and
 new each keep their order. All the records are still read and scored, so the summary and the closing

@@ -2,10 +2,11 @@
 //
 // Each source in the best explanation stands for one outbreak. Which source the search picked may
 // have been a toss-up, so every other is tried in its place, alone and together with others.
-import ./diagnosis
+import ./diagnosis { Diagnosis }
 import ./explanation { Change, Explanation }
 import ./farm { Farm, Source }
 import ./search { Prices }
+import ./standouts
 
 // Sources that are within this many points, a factor of 10, can't be told apart.
 pub const margin = 100
@@ -26,24 +27,28 @@ pub data Outbreak {
   suspects: List<Ranked>,
   less_likely: List<Ranked>,
   alternatives: List<Alternative>,
+  // The further partial suspects: each run that stands out, together with its look-alikes.
+  standouts: List<List<Source>> = [],
 }
 
 // Several separate causes that together fit nearly as well as the sources that they'd replace, one
-// for each of some outbreaks. `causes` has the candidates for each, which are the partial suspects.
+// for each of some outbreaks. `causes` has the candidates for each, which are partial suspects.
 pub data Alternative { replaced: List<Source>, causes: List<List<Source>> }
 
 // Returns every source that the records leave under suspicion, alone or with others.
 pub fn Outbreak.suspected(self) -> Set<Source> {
   claim every source: Source { result.has(source) == @has_suspect(source) }
 
-  causes = @alternatives.flat_map(alternative => alternative.causes)
+  causes = @alternatives.flat_map(alternative => alternative.causes) + @standouts
   Set.of(@suspects.map(suspect => suspect.source) + causes.flat_map(cause => cause))
 }
 
 pub spec fn Outbreak.has_suspect(self, source: Source) -> Bool {
-  (any one in @suspects { one.source == source }) or any alternative in @alternatives {
-    any cause in alternative.causes { cause.has(source) }
-  }
+  (any one in @suspects { one.source == source })
+    or (any group in @standouts { group.has(source) })
+    or any alternative in @alternatives {
+      any cause in alternative.causes { cause.has(source) }
+    }
 }
 
 // Returns the outbreaks, best supported first.
@@ -80,7 +85,7 @@ pub fn outbreaks(records: Farm) -> List<Outbreak> {
       whole_groups_have_all_look_alikes(records, found.look_alikes, cause)
     }
 
-    all.push(Outbreak {
+    outbreak = Outbreak {
       spoiled_batches: found.best.own_batches(blamed)
         .filter(at => records.batches[at].tally.spoiled > 0)
         .sorted(),
@@ -88,18 +93,38 @@ pub fn outbreaks(records: Farm) -> List<Outbreak> {
       suspects,
       less_likely,
       alternatives,
-    })
+    }
+
+    prove keeps_ties(records, outbreak)
+    all.push(if is_weak { outbreak } else { with_standouts(records, found, outbreak) })
   }
 
   all.sorted_by(outbreak => (-outbreak.suspects[0].score, outbreak.spoiled_batches.first() else 0))
 }
 
+// Makes partial suspects of the runs that stand out.
+fn with_standouts(records: Farm, found: Diagnosis, take outbreak: Outbreak) -> Outbreak {
+  proved require every group in found.look_alikes { records.has_all_look_alikes(group) }
+
+  // No score, suspect or separate cause changes.
+  claim identical(result, Outbreak { ..old outbreak, standouts: result.standouts })
+  claim if keeps_ties(records, old outbreak) { keeps_ties(records, result) }
+
+  suspected = outbreak.suspected()
+  suspects = outbreak.suspects.map(suspect => suspect.source)
+  added = standouts.find(records, found, outbreak.spoiled_batches, suspects)
+    .filter(run => not suspected.has(found.look_alikes[run][0]))
+  Outbreak { ..outbreak, standouts: added.map(run => found.look_alikes[run]) }
+}
+
 // Whether each suspect's look-alikes are suspects with the same score, and each partial suspect's
-// are candidates for the same cause.
+// are candidates for the same cause, or stand out with it.
 pub spec fn keeps_ties(records: Farm, outbreak: Outbreak) -> Bool {
-  has_all_ties(records, outbreak.suspects) and every alternative in outbreak.alternatives {
-    every cause in alternative.causes { records.has_all_look_alikes(cause) }
-  }
+  has_all_ties(records, outbreak.suspects)
+    and (every group in outbreak.standouts { records.has_all_look_alikes(group) })
+    and every alternative in outbreak.alternatives {
+      every cause in alternative.causes { records.has_all_look_alikes(cause) }
+    }
 }
 
 // Whether the suspects are exactly the ranked sources within 100 points of the first, which is the

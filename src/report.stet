@@ -19,6 +19,9 @@ const strays_shown = 10
 // Unexplained losses of more than one bag in this many get a warning.
 const worrying_one_in = 10
 
+const standouts_notice =
+  "The records can't rule these out, since the outbreak's other bags mostly stayed healthy:"
+
 // The farmer has dealt with everything that was made and seeded before `since`.
 pub fn trace(records: Farm, since: time.Date? = none) -> Text {
   sections(records, ranking.outbreaks(records), since).join("\n")
@@ -72,13 +75,16 @@ fn sections(records: Farm, outbreaks: [Outbreak], since: time.Date?) -> List<Tex
 // Whether every transfer into every batch that the outbreak or lead would put on the list to pull
 // was before `since`.
 fn is_old(records: Farm, outbreak: Outbreak, since: time.Date?) -> Bool {
-  claim result
-    == (since is not none and every at: Size {
-      if puts_at_risk(records, outbreak, at) { is_dealt_with(records, at, since) }
-    })
+  claim result == is_all_dealt_with(records, outbreak, since)
 
   date = since else return false
   exposed_in(records, outbreak).all(at => records.batches[at].last_date < date)
+}
+
+spec fn is_all_dealt_with(records: Farm, outbreak: Outbreak, since: time.Date?) -> Bool {
+  since is not none and every at: Size {
+    if puts_at_risk(records, outbreak, at) { is_dealt_with(records, at, since) }
+  }
 }
 
 spec fn is_dealt_with(records: Farm, at: Size, since: time.Date?) -> Bool {
@@ -106,6 +112,7 @@ fn outbreak_sections(
   var all: List<Text> = [heading(records, outbreak, number), ranking_table(records, outbreak)]
   if outbreak.suspects.size > 1 { all.push(tie(records, outbreak.suspects, likely_to_spoil)) }
   all += outbreak.alternatives.map(alternative => separate_causes(records, alternative))
+  if not outbreak.standouts.is_empty() { all.push(not_ruled_out(records, outbreak)) }
   all + outbreak.suspected().keys().map(source => exposure.describe(records, source))
 }
 
@@ -122,6 +129,7 @@ spec fn tells_of(
   })
     and all.has(ranking_table(records, outbreak))
     and (outbreak.suspects.size < 2 or all.has(tie(records, outbreak.suspects, likely_to_spoil)))
+    and (outbreak.standouts.size == 0 or all.has(not_ruled_out(records, outbreak)))
     and every alternative in outbreak.alternatives {
       all.has(separate_causes(records, alternative))
     }
@@ -131,11 +139,7 @@ spec fn tells_of(
 fn at_risk(records: Farm, outbreaks: [Outbreak], since: time.Date?) -> Set<Size> {
   // It has all that any suspect or partial suspect exposed, unless its outbreak is old, and nothing
   // else.
-  claim every at: Size {
-    result.has(at) == any outbreak in outbreaks {
-      not is_old(records, outbreak, since) and puts_at_risk(records, outbreak, at)
-    }
-  }
+  claim every at: Size { result.has(at) == is_to_pull(records, outbreaks, since, at) }
 
   // No date takes off a batch that was made or seeded on or after it, and with no date none is
   // taken off.
@@ -153,6 +157,37 @@ fn at_risk(records: Farm, outbreaks: [Outbreak], since: time.Date?) -> Set<Size>
   }
 
   batches
+}
+
+spec fn is_to_pull(records: Farm, outbreaks: [Outbreak], since: time.Date?, at: Size) -> Bool {
+  any outbreak in outbreaks {
+    not is_all_dealt_with(records, outbreak, since) and puts_at_risk(records, outbreak, at)
+  }
+}
+
+// Whatever the date, the runs that stand out take no batch off the list to pull.
+pub proof fn standouts_take_nothing_off(
+  records: Farm,
+  before: [Outbreak],
+  after: [Outbreak],
+  since: time.Date?,
+) {
+  require before.size == after.size
+  require every at, outbreak in before { outbreak == Outbreak { ..after[at], standouts: [] } }
+  claim every at: Size {
+    if is_to_pull(records, before, since, at) { is_to_pull(records, after, since, at) }
+  }
+
+  // More suspects expose more, which can't make an outbreak old.
+  prove every i, outbreak in before {
+    every at: Size {
+      if puts_at_risk(records, outbreak, at) { puts_at_risk(records, after[i], at) }
+    }
+  }
+
+  prove every i, outbreak in before {
+    if is_all_dealt_with(records, after[i], since) { is_all_dealt_with(records, outbreak, since) }
+  }
 }
 
 fn exposed_in(records: Farm, outbreak: Outbreak) -> Set<Size> {
@@ -218,8 +253,11 @@ fn old_paragraph(records: Farm, outbreak: Outbreak) -> Text {
   var text = "{title}: {spoiled_bags(records, outbreak)}, pointing to {suspects}."
   if outbreak.suspects.size > 1 { text += " The records can't tell them apart." }
   for alternative in outbreak.alternatives {
-    causes = alternative.causes.map(cause => any_of(records, cause))
-    text += " {separate_causes_notice(records, alternative)} {causes.join("; ")}."
+    text += " {separate_causes_notice(records, alternative)} {in_one_line(records, alternative.causes)}."
+  }
+
+  if not outbreak.standouts.is_empty() {
+    text += " {standouts_notice} {in_one_line(records, outbreak.standouts)}."
   }
 
   paragraph(text)
@@ -339,8 +377,21 @@ fn tie(records: Farm, suspects: [Ranked], likely_to_spoil: Set<Size>) -> Text {
 }
 
 fn separate_causes(records: Farm, alternative: Alternative) -> Text {
-  causes: List<List<Text>> = alternative.causes.map(cause => [any_of(records, cause)])
-  paragraph(separate_causes_notice(records, alternative)) + indented_table(causes, [])
+  paragraph(separate_causes_notice(records, alternative))
+    + line_by_line(records, alternative.causes)
+}
+
+fn not_ruled_out(records: Farm, outbreak: Outbreak) -> Text {
+  paragraph(standouts_notice) + line_by_line(records, outbreak.standouts)
+}
+
+fn line_by_line(records: Farm, causes: [List<Source>]) -> Text {
+  rows: List<List<Text>> = causes.map(cause => [any_of(records, cause)])
+  indented_table(rows, [])
+}
+
+fn in_one_line(records: Farm, causes: [List<Source>]) -> Text {
+  causes.map(cause => any_of(records, cause)).join("; ")
 }
 
 fn separate_causes_notice(records: Farm, alternative: Alternative) -> Text {

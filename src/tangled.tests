@@ -144,7 +144,13 @@ pub fn Tangle.broken_cooker(seed: Int) -> Tangle {
     runs: List<Text> = ["R{n}"]
     bags = Tally { spoiled, healthy: size - spoiled }
     made.push(Made { name: "B{n}", kind: "bags", parents: ["Oyster"], runs, bags })
-    made.push(Made { name: "L{n}", kind: "bags", parents: ["Lion"], runs, bags: Tally { unknown: 10 } })
+    made.push(Made {
+      name: "L{n}",
+      kind: "bags",
+      parents: ["Lion"],
+      runs,
+      bags: Tally { unknown: 10 },
+    })
   }
 
   Tangle { made }
