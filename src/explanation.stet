@@ -10,18 +10,64 @@
 pub type Reach {
   pub readonly batches_of: List<List<Size>>,
   pub readonly sources_of: List<List<Size>>,
+  // For each source that exposes all that the next one does, its other batches.
+  beyond_next: List<List<Size>?>,
+  // This is `sources_of`, in chains.
+  pub readonly chains_of: List<List<Chain>> = [],
 }
 
 pub fn Reach.new(take batches_of: List<List<Size>>, batch_count: Size) -> Reach {
   var sources_of = List.filled(batch_count, List<Size>())
+  var beyond_next: List<List<Size>?> = batches_of.map(_ => none)
   for source, batches in batches_of {
+    is_narrower = source > 0 and batches.all(batch => sources_of[batch].last() == source - 1)
     for batch in batches { sources_of[batch].push(source) }
+    if is_narrower {
+      beyond_next[source - 1] =
+        batches_of[source - 1].filter(batch => sources_of[batch].last() != source)
+    }
   }
 
-  Reach { batches_of, sources_of }
+  var reach = Reach { batches_of, sources_of, beyond_next }
+  reach.chains_of = reach.sources_of.map(sources => reach.chains(sources))
+  reach
 }
 
 pub fn Reach.sources(self) -> List<Size> { List.filled_by(@batches_of.size, at => at) }
+
+// Consecutive sources, each of which exposes all that the next one does, as a culture's dates do.
+// There can be hundreds, with hundreds of batches each, so they're weighed together in one pass.
+pub data Chain { first: Size, last: Size }
+
+// Divides sources into chains, and keeps their order.
+pub fn Reach.chains(self, sources: [Size]) -> List<Chain> {
+  var chains = List<Chain>()
+  for source in sources {
+    if edit chains.last() is some(chain)
+        and chain.last + 1 == source
+        and @beyond_next[chain.last] is not none {
+      chain.last = source
+    } else {
+      chains.push(Chain { first: source, last: source })
+    }
+  }
+
+  chains
+}
+
+// Adds up a value over the batches of each source in a chain. It asks once for each batch's value,
+// starting with those of the narrowest source.
+fn Reach.sums(self, chain: Chain, value: fn(Size) -> Int) -> List<Int> {
+  var sum = @batches_of[chain.last].sum(value)
+  var sums = List.filled(chain.last - chain.first + 1, sum)
+  for source in reverse chain.first..chain.last {
+    batches = @beyond_next[source] else panic("each source in a chain takes in the next")
+    sum += batches.sum(value)
+    sums[source - chain.first] = sum
+  }
+
+  sums
+}
 
 pub type Explanation {
   pub readonly reach: Frozen<Reach>,
@@ -29,18 +75,21 @@ pub type Explanation {
   pub readonly cost: Int,
   pub readonly blamed: Set<Size>,
   pub readonly total: Int,
-  // For each batch, the blamed sources that expose it.
+  // For each batch, the blamed sources that expose it, widest first.
   blamed_for: List<List<Size>>,
   // For each blamed source, the points of its own batches. Adding those up on demand takes minutes
   // when a source that exposes a whole large farm is blamed.
   worths: List<Int>,
+  // For each blamed source, the points of the batches that it's the `holder` of. Acquitting any set
+  // of sources loses at least the sum of their stakes.
+  stakes: List<Int>,
 }
 
 // Starts with no source blamed.
 pub fn Explanation.new(reach: Frozen<Reach>, points: [Int], cost: Int) -> Explanation {
   blamed_for = List.filled(points.size, List<Size>())
   worths = List.filled(reach.batches_of.size, 0)
-  Explanation { reach, points, cost, blamed: Set(), total: 0, blamed_for, worths }
+  Explanation { reach, points, cost, blamed: Set(), total: 0, blamed_for, worths, stakes: worths }
 }
 
 pub fn Explanation.explains(self, batch: Size) -> Bool { not @blamed_for[batch].is_empty() }
@@ -76,13 +125,39 @@ pub fn Explanation.own_batches(self, source: Size) -> List<Size> {
   @reach.batches_of[source].filter(batch => @blamed_for[batch].all(other => other == source))
 }
 
-// Returns the points of the contaminated batches that `other` exposes, and that no blamed source
-// but this one does.
-pub fn Explanation.own_points_in(self, source: Size, other: Size) -> Int {
-  @reach.batches_of[other].sum(batch => if @blamed_for[batch] is [only] and only == source {
+// For each source in a chain, returns the points of its contaminated batches that only this blamed
+// source explains.
+pub fn Explanation.own_points_in(self, source: Size, chain: Chain) -> List<Int> {
+  @reach.sums(chain, batch => if @blamed_for[batch] is [only] and only == source {
     max(@points[batch], 0)
   } else {
     0
+  })
+}
+
+// Returns the gain of each source in a chain.
+pub fn Explanation.gains(self, chain: Chain) -> List<Gain> {
+  in_favor = @reach.sums(chain, batch => if @explains(batch) { 0 } else { max(@points[batch], 0) })
+  against = @reach.sums(chain, batch => if @explains(batch) { 0 } else { max(-@points[batch], 0) })
+  List.filled_by(in_favor.size, at => Gain { in_favor: in_favor[at], against: against[at] })
+}
+
+// For each source in a chain, returns the most that bringing it in could earn toward its cost: its
+// gain, and all that could be saved by acquitting the blamed sources that it overlaps.
+pub fn Explanation.prospects(self, chain: Chain) -> List<Int> {
+  var savings = Map<Size, Int?>()
+  @reach.sums(chain, batch => {
+    (blamed, points) = (@blamed_for[batch][..], @points[batch])
+    var earned = if blamed.is_empty() { points } else { 0 }
+    for other in blamed {
+      edit counted = savings.get_or_insert(other, none)
+      var saving = counted else (@cost - @stakes[other])
+      if holder(blamed, points) == other { saving += points }
+      earned += max(saving, 0) - max(counted else 0, 0)
+      counted = saving
+    }
+
+    earned
   })
 }
 
@@ -123,9 +198,14 @@ pub fn Explanation.blame(edit self, source: Size) {
   @worths[source] = @gain(source).net()
   @total += @worths[source] - @cost
   @blamed.add(source)
+  width = @reach.batches_of[source].size
   for batch in @reach.batches_of[source] {
     if @blamed_for[batch] is [only] { @worths[only] -= @points[batch] }
-    @blamed_for[batch].push(source)
+    points = @points[batch]
+    edit blamed = @blamed_for[batch]
+    if holder(blamed, points) is some(before) { @stakes[before] -= points }
+    blamed.insert(blamed.count(other => @reach.batches_of[other].size >= width), source)
+    if holder(blamed, points) is some(after) { @stakes[after] += points }
   }
 }
 
@@ -135,9 +215,19 @@ pub fn Explanation.acquit(edit self, source: Size) {
   @total -= @worths[source] - @cost
   _ = @blamed.swap_remove(source)
   for batch in @reach.batches_of[source] {
-    @blamed_for[batch].retain(other => other != source)
+    points = @points[batch]
+    edit blamed = @blamed_for[batch]
+    if holder(blamed, points) is some(before) { @stakes[before] -= points }
+    blamed.retain(other => other != source)
+    if holder(blamed, points) is some(after) { @stakes[after] += points }
     if @blamed_for[batch] is [only] { @worths[only] += @points[batch] }
   }
+}
+
+// Of the blamed sources that expose a batch, returns the one whose stake it counts toward. A shared
+// clean batch goes to the widest, which is the least likely to be acquitted.
+fn holder(blamed: [Size], points: Int) -> Size? {
+  if blamed.size == 1 or points < 0 { blamed.first() } else { none }
 }
 
 // A change to an explanation, which has been made and can be undone.

@@ -100,3 +100,46 @@ test "several changes can be undone as one, even if they reverse each other" (
   explanation.undo(change)
   expect explanation.blamed == Set.of([1]) and explanation.total == 700
 }
+
+// Most sources are the one before less some batches, as a culture's dates are. Any of them may be
+// blamed, whether or not it's worth its cost.
+fn made_up_with_chains(seed: Int) -> Explanation {
+  var rng = random.new(seed), reach = List<List<Size>>()
+  points = List.filled_by(10, _ => rng.between(-300, 600))
+  all = List.filled_by(10, at => Size(at))
+  for source in 0..12 {
+    wider = if source > 0 and rng.chance(0.6) { reach[source - 1] } else { all }
+    reach.push(wider.filter(_ => rng.chance(0.6)))
+  }
+
+  var explanation = Explanation(Frozen.of(Reach(reach, 10)), points, 200)
+  for source in 0..12 {
+    if rng.chance(0.25) { explanation.blame(source) }
+  }
+
+  explanation
+}
+
+test "a chain gives each source's own gain, and never rules out one that would help" {
+  var ruled_out = 0
+  for seed in 0..2000 {
+    var explanation = made_up_with_chains(seed), weighed = List<Size>()
+    pool = explanation.reach.sources().filter(source => not explanation.blamed.has(source))
+    for chain in explanation.reach.chains(pool) {
+      for at, prospect in explanation.prospects(chain) {
+        source = chain.first + at
+        weighed.push(source)
+        expect explanation.gains(chain)[at] == explanation.gain(source)
+        before = explanation.total
+        trial = explanation.bring_in(source)
+        expect explanation.total - before <= prospect - 200
+        explanation.undo(trial)
+        if prospect <= 200 { ruled_out += 1 }
+      }
+    }
+
+    expect weighed == pool
+  }
+
+  expect ruled_out > 2000
+}

@@ -1,7 +1,7 @@
 // Looks for the explanation with the highest total. Trying every set of sources is out of reach, so
 // it makes a good first choice, and then merges, splits and regroups sources for as long as that
 // helps.
-import ./explanation { Change, Explanation, Gain, Reach }
+import ./explanation { Chain, Change, Explanation, Gain, Reach }
 
 // Regrouping is tried for every source, so it has to be quick. It leaves alone any outbreaks that
 // have more inspected batches than this between them.
@@ -98,31 +98,51 @@ pub fn regroup(edit best: Explanation, source: Size, prices: Prices, slack: Int)
 // Returns the sources that could explain what the acquitted rivals left, without making the source
 // that replaced them needless.
 fn partners(best: Explanation, source: Size, rivals: [Size]) -> List<Size> {
-  // Each date of a culture exposes most of the same batches, so a Set would be too slow here.
-  var found = List<Size>(), is_seen = List.filled(best.reach.batches_of.size, false)
+  // The sources that expose a batch are at the wide end of a chain, so it's enough to know the
+  // last.
+  var lasts = Map<Size, Size>()
   for batch in rivals.flat_map(rival => best.reach.batches_of[rival]) {
     if best.points[batch] <= 0 or best.explains(batch) { continue }
-    for other in best.reach.sources_of[batch] {
-      if is_seen[other] { continue }
-      is_seen[other] = true
-      if best.reach.batches_of[other].size <= max_regrouped { found.push(other) }
+    for chain in best.reach.chains_of[batch] {
+      edit last = lasts.get_or_insert(chain.first, chain.last)
+      last = max(last, chain.last)
     }
   }
 
-  in_favor = best.own_points_in(source, source)
-  found.filter(
-    other => not rivals.has(other) and in_favor - best.own_points_in(source, other) > best.cost
-  )
+  in_favor = best.own_batches(source).sum(batch => max(best.points[batch], 0))
+  acquitted = Set.of(rivals)
+  var found = List<Size>()
+  for first in lasts.keys().sorted() {
+    last = lasts[first]
+    too_wide =
+      best.reach.batches_of[first..=last].partition_point(batches => batches.size > max_regrouped)
+    if first + too_wide > last { continue }
+    chain = Chain { first: first + too_wide, last }
+    for at, taken in best.own_points_in(source, chain) {
+      other = chain.first + at
+      if in_favor - taken > best.cost and not acquitted.has(other) { found.push(other) }
+    }
+  }
+
+  found
 }
 
 // Brings in each source from the pool that's better than those that it makes needless.
 fn merge(edit best: Explanation, pool: [Size]) -> Change {
   var change = Change {}
-  for source in pool {
-    if best.blamed.has(source) { continue }
-    before = best.total
-    trial = best.bring_in(source)
-    if best.total > before { change.add(trial) } else { best.undo(trial) }
+  for chain in best.reach.chains(pool) {
+    var prospects = best.prospects(chain)
+    for source in chain.first..=chain.last {
+      if prospects[source - chain.first] <= best.cost or best.blamed.has(source) { continue }
+      before = best.total
+      trial = best.bring_in(source)
+      if best.total > before {
+        change.add(trial)
+        prospects = best.prospects(chain)
+      } else {
+        best.undo(trial)
+      }
+    }
   }
 
   change
@@ -152,13 +172,21 @@ pub fn leads(reach: Frozen<Reach>, points: [Int], margin: Int) -> Explanation {
   leads
 }
 
-type Offer { source: Size, purity: F64 }
+type Offer { source: Size, chain: Chain, purity: F64 }
 
 fn is_purer(a: Offer, b: Offer) -> Bool { (-a.purity, a.source) < (-b.purity, b.source) }
 
-fn offer(source: Size, gain: Gain, cost: Int) -> Offer? {
+fn offer(source: Size, chain: Chain, gain: Gain, cost: Int) -> Offer? {
   if gain.net() <= cost { return none }
-  Offer { source, purity: F64(gain.in_favor) / F64(gain.against + cost) }
+  Offer { source, chain, purity: F64(gain.in_favor) / F64(gain.against + cost) }
+}
+
+// Makes an offer again, as things stand. `known` has the gains that were worked out since the last
+// change.
+fn renew(best: Explanation, stale: Offer, edit known: Map<Chain, List<Gain>>) -> Offer? {
+  Offer { source, chain, .. } = stale
+  gain = known.get_or_insert_by(chain, () => best.gains(chain))[source - chain.first]
+  offer(source, chain, gain, best.cost)
 }
 
 // Blames sources from the pool while any is worth its cost, and acquits those that they make
@@ -166,16 +194,25 @@ fn offer(source: Size, gain: Gain, cost: Int) -> Offer? {
 // since it has every spoiled batch, and leave nothing for the real sources to explain.
 fn fill(edit best: Explanation, pool: [Size]) -> Change {
   var offers = Heap<Offer>(), change = Change {}
-  for source in pool {
-    if offer(source, best.gain(source), best.cost) is some(first) { offers.push(first, is_purer) }
+  for chain in best.reach.chains(pool) {
+    for at, gain in best.gains(chain) {
+      if offer(chain.first + at, chain, gain, best.cost) is some(first) {
+        offers.push(first, is_purer)
+      }
+    }
   }
 
+  var known = Map<Chain, List<Gain>>()
   while offers.pop(is_purer) is some(stale) {
-    current = offer(stale.source, best.gain(stale.source), best.cost) else continue
+    current = renew(best, stale, edit known) else continue
     if current.purity < stale.purity {
       offers.push(current, is_purer)
     } else {
       change.add(best.bring_in(current.source))
+      known.clear()
+
+      // Thousands of offers can lapse at once, and popping each of them is slow.
+      if offers.unordered().all(other => renew(best, other, edit known) is none) { break }
     }
   }
 
