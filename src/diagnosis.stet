@@ -28,8 +28,9 @@ pub fn diagnose(records: Farm) -> Diagnosis {
 
   // From a low rate, heavy losses all over the farm get pinned on everyone's ancestor. From the
   // farm's overall rate, an outbreak that took in most of the farm looks ordinary. So try both.
-  from_low = settle(records, reach, cost, scoring.typical_loss_rate())
-  from_overall = settle(records, reach, cost, scoring.loss_rate(records.tally()))
+  var tried = List<Attempt>()
+  from_low = settle(records, reach, cost, scoring.typical_loss_rate(), edit tried)
+  from_overall = settle(records, reach, cost, scoring.loss_rate(records.tally()), edit tried)
   Diagnosis {
     look_alikes,
     best: if from_low.fit > from_overall.fit { from_low.best } else { from_overall.best },
@@ -50,21 +51,37 @@ fn points_at(records: Farm, rate: LossRate) -> List<Int> {
 type Attempt { rate: LossRate, best: Explanation, fit: Int }
 
 // Estimates the rate again from the bags that are left unexplained, for as long as that helps.
-fn settle(records: Farm, reach: Frozen<Reach>, cost: Int, start: LossRate) -> Attempt {
-  var current = attempt(records, reach, cost, start)
+fn settle(
+  records: Farm,
+  reach: Frozen<Reach>,
+  cost: Int,
+  start: LossRate,
+  edit tried: List<Attempt>,
+) -> Attempt {
+  var current = attempt(records, reach, cost, start, edit tried)
   loop {
     rate = scoring.loss_rate(records.tally_of(unexplained(current.best)))
     if rate == current.rate { return current }
-    next = attempt(records, reach, cost, rate)
+    next = attempt(records, reach, cost, rate, edit tried)
     if next.fit <= current.fit { return current }
     current = next
   }
 }
 
-fn attempt(records: Farm, reach: Frozen<Reach>, cost: Int, rate: LossRate) -> Attempt {
+// Both starts often come to the same rates, so the attempts are kept in `tried`.
+fn attempt(
+  records: Farm,
+  reach: Frozen<Reach>,
+  cost: Int,
+  rate: LossRate,
+  edit tried: List<Attempt>,
+) -> Attempt {
+  if tried.first_where(earlier => earlier.rate == rate) is some(same) { return same }
   var best = Explanation(reach, points_at(records, rate), cost)
   search.improve(edit best)
-  Attempt { rate, fit: scoring.baseline(records.tally(), rate) + best.total, best }
+  made = Attempt { rate, fit: scoring.baseline(records.tally(), rate) + best.total, best }
+  tried.push(made)
+  made
 }
 
 fn unexplained(best: Explanation) -> List<Size> {

@@ -10,6 +10,9 @@ const max_regrouped = 500
 pub fn improve(edit best: Explanation) {
   contenders = best.reach.sources().filter(source => best.gain(source).in_favor > best.cost)
   _ = fill(edit best, contenders)
+
+  // The total when each source was last regrouped. It rises with every change that's kept.
+  var regrouped_at = Map<Size, Int>()
   loop {
     start = best.total
     prices = Prices.of(best)
@@ -27,9 +30,10 @@ pub fn improve(edit best: Explanation) {
     // Regrouping is slower, so it waits until nothing else helps.
     if best.total > start { continue }
     for source in contenders {
-      if best.blamed.has(source) { continue }
       before = best.total
+      if best.blamed.has(source) or regrouped_at.get(source) == before { continue }
       change = regroup(edit best, source, prices, 0)
+      if change != Change {} { regrouped_at[source] = before }
       if best.total <= before { best.undo(change) }
     }
 
