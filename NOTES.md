@@ -57,7 +57,8 @@ None.
 - Separate causes are listed under each outbreak whose source they'd replace, and only if one of them
   isn't already suspected.
 - Where outbreaks have more than 500 inspected batches between them, each is tried against single
-  sources and one set of narrower ones, but they aren't regrouped together.
+  sources and one set of narrower ones. Together, they're only tried against the farm's runs alone,
+  and its cultures, grain and bags alone.
 - A ranking has the sources that exposed any of its outbreak's contaminated batches. It shows the
   suspects and partial suspects among them, the five best of the others, and any that tie with those.
   A partial suspect that isn't among them has its notice and its exposure list, but no row.

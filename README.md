@@ -5,7 +5,7 @@ with the evidence for each, and lists the batches that each would have exposed.
 
     stet release -o out/moldtrace       # builds it
     out/moldtrace trace example         # the report for the records in example/
-    out/moldtrace trace example --since 2026-04-01    # if you've dealt with all made before then
+    out/moldtrace trace example --since 2026-04-01    # if you've dealt with all seeded before then
     out/moldtrace exposed example R3    # all that one batch or run would have exposed
     out/moldtrace exposed example Oyster --from 2026-02-02    # if it went bad that day
 
@@ -76,6 +76,14 @@ Some sources can be missed:
 - A source whose inspected bags all lie within another outbreak is hidden by it, and isn't listed to
   be checked.
 - A source that spoils only about a tenth of its bags can pass for ordinary losses.
+
+Where every batch has one culture and one run, a tie between several runs and as many cultures is
+reported whatever its size. These limits remain:
+- A tie goes by the scores. A side isn't named if fewer sources explain the same bags, if other sources
+  beat it by more than 100 points, or if one of its own has too little evidence to be blamed. That's
+  likelier on a farm with few healthy bags. Leads have no separate causes.
+- If batches have several cultures or runs upstream, a large tie can still be missed.
+- Each outbreak in a tie lists every separate cause, so the report grows with the square of their number.
 
 ## Runs that stand out
 One ancestor can outscore several failed runs, and the records can't always settle which is at fault.
@@ -151,7 +159,8 @@ Proved:
   break, and there are as many records as rows below the headers that aren't blank. That each row is
   one line of its file, and which rows count as blank, is only tested.
 - **Linking.** If the records are accepted, no two batches share a name, and no two runs do. What
-  seeded what on which day, and what went through each run, are exactly as the records say.
+  seeded what on which day, each batch's last transfer, and what went through each run, are exactly as
+  the records say.
 - **Bags.** If the records are accepted, each batch has the counts of its latest inspection, its other
   bags are unknown, and no earlier inspection found more spoiled. A batch's inspections fail their
   check exactly if they count more bags than it has, disagree on one day, or have fewer spoiled than
@@ -171,15 +180,18 @@ Proved:
   100 points of the best. Any run, batch or tried date that exposed the same inspected batches as a
   suspect is a suspect too, with the same score. One that matches a partial suspect in that way is a
   partial suspect too. That every close source gets scored isn't proved.
+- **Runs that stand out.** Adding them changes no score, suspect or separate cause, and takes no batch
+  off TO PULL OR CHECK, with or without `--since`. Which runs stand out is only tested.
 - **The report.** Each outbreak or lead that isn't old gets its ranking, an exposure list for every
-  suspect and partial suspect, and a notice if there's a tie or there are separate causes. An exposure
+  suspect and partial suspect, and a notice of any tie, separate causes or runs that stand out.
+  An exposure
   list has one row for each exposed batch. The batches for TO PULL OR CHECK are exactly those on these
   lists.
 - **Old outbreaks.** An outbreak or lead is old exactly if all that its suspects and partial suspects
-  exposed was made before the `--since` date. With no date, nothing is old. A batch made on or after
-  the date is never taken off TO PULL OR CHECK. Each old one gets a paragraph, and the same outbreaks
-  give the same summary and closing paragraphs whatever the date. The day on which a batch was made,
-  and that `--since` changes no score or anything else in the report, are only tested.
+  exposed had its last transfer before the `--since` date. With no date, nothing is old. A batch made or
+  seeded on or after the date is never taken off TO PULL OR CHECK. Each old one gets a paragraph, and
+  the same outbreaks give the same summary and closing paragraphs whatever the date. That `--since`
+  changes no score or anything else in the report is only tested.
 
 Only tested:
 - Reading the command line and each cell, that sound records are accepted, that loops and clashing run
@@ -192,15 +204,17 @@ Only tested:
   ones is the sum of its unexplained batches' points, but not that healthy bags give negative points,
   or how those sums become scores. On 300 made-up farms, a source that adds only healthy bags to
   another's never ranks above it, and ranks below it unless another outbreak exposed those bags.
-  [REVIEWS.md](REVIEWS.md) has a farm whose culture is still wrongly blamed for several failed runs.
+- Which runs stand out, which is worked out again from the rows of 1,000 made-up farms. On 300 where
+  every other run failed, all that those runs held was to be pulled.
 - Which sources are scored and blamed. On 200 made-up farms with one planted source, it ranked first,
   alone or tied, on 198. On 200 with none, 2 raised an alarm. On 50 with a dish that went bad late,
   the dish and all its later work were to be pulled on every one.
 - The search for the best set of sources, which can stop short. Against trying every set, it found
   the best on all of 1,000 made-up farms, and in 496 of 500 cases where sources overlap at random.
-  With transfers on different days, it found the best on 499 of another 500 farms.
+  With transfers on different days, it found the best on all of another 500 farms.
 - The search for separate causes that fit nearly as well. Against trying every set, it left a source
-  unsuspected on 1 of those 1,500 farms.
+  unsuspected on 1 of those 1,500 farms. On 480 farms where 2 to 31 runs tie with as many cultures,
+  both sides' uninspected bags were always to be pulled.
 - That each spoiled bag is counted exactly once, and which bags a tie lists. Both are read back from
   the reports of 2,000 made-up farms, half of them with transfers on different days.
 - The warnings and the exit codes.
@@ -209,5 +223,5 @@ Only tested:
   cultures and lots of grain seeded on about five days, it takes up to three times as long, as timed
   by hand. A farm of 10,000 batches whose three cultures each seeded grain on 500 days takes 1 to 12
   seconds, and test/many_dates.sh tries one. If a fifth or more of its batches went bad by
-  themselves, it can take half a minute. [REVIEWS.md](REVIEWS.md) has one with ten cultures that
-  takes more than nine minutes.
+  themselves, it can take half a minute. One of 9,810 batches with ten such cultures, where 20% to
+  45% of the batches of bags went bad, takes about 10 to 40 seconds. slow/bad_batches.sh tries those.

@@ -31,10 +31,31 @@ pub fn diagnose(records: Farm) -> Diagnosis {
   var tried = List<Attempt>()
   from_low = settle(records, reach, cost, scoring.typical_loss_rate(), edit tried)
   from_overall = settle(records, reach, cost, scoring.loss_rate(records.tally()), edit tried)
-  Diagnosis {
-    look_alikes,
-    best: if from_low.fit > from_overall.fit { from_low.best } else { from_overall.best },
+  (low, overall) = (try_each_side(from_low, look_alikes), try_each_side(from_overall, look_alikes))
+  Diagnosis { look_alikes, best: if low.fit > overall.fit { low.best } else { overall.best } }
+}
+
+// The search can stall at a mix of runs and cultures, though one side alone would fit better.
+fn try_each_side(settled: Attempt, look_alikes: [List<Source>]) -> Attempt {
+  var best = copy settled.best
+  loop {
+    start = best.total
+    for side in sides(best, look_alikes) { search.improve_from(edit best, side) }
+    if best.total == start { break }
+    search.improve(edit best)
   }
+
+  Attempt { rate: settled.rate, fit: settled.fit + best.total - settled.best.total, best }
+}
+
+// Returns the kinds of source that could each explain the same bags: the runs, and the lineage. The
+// lineage is given again without the sources that add many clean batches, since with no run to
+// blame, one ancestor may hide the cultures below it.
+pub fn sides(best: Explanation, look_alikes: [List<Source>]) -> List<List<Size>> {
+  sources = best.reach.sources()
+  runs = sources.filter(at => look_alikes[at].any(source => source is :run(_)))
+  lineage = sources.filter(at => look_alikes[at].any(source => source is not :run(_)))
+  [runs, lineage, lineage.filter(at => best.gain(at).against < best.cost)]
 }
 
 // For when nothing is blamed. That may be because there are too few other bags to show that the

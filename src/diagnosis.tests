@@ -98,13 +98,12 @@ test "no set of sources fits a farm better than the blamed ones" {
   }
 }
 
-// The seeds are fixed, and with 298 the search stops 105 points short.
-test "with dated sources too, hardly any set fits a farm better than the blamed ones" {
+test "with dated sources too, no set fits a farm better than the blamed ones" {
   set_time_limit(120s)
   misses = List.filled_by(500, seed => seed).filter(seed => {
     best = diagnose(Tangle.dated(seed).load()).best
     exhaustive.all_fits(best).map(fit => fit.total).max() != best.total
   })
 
-  expect misses == [298]
+  expect misses == []
 }

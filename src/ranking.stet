@@ -65,7 +65,12 @@ pub fn outbreaks(records: Farm) -> List<Outbreak> {
     try_stand_ins(edit found.best, found.best.reach.sources())
   }
 
-  swaps: List<Swap> = if is_weak { [] } else { near_swaps(edit found.best, stand_ins) }
+  swaps: List<Swap> = if is_weak {
+    []
+  } else {
+    near_swaps(edit found.best, found.look_alikes, stand_ins)
+  }
+
   var all = List<Outbreak>()
   for blamed, candidates in stand_ins {
     invariant every done in all { keeps_ties(records, done) }
@@ -255,18 +260,20 @@ data Swap { replaced: List<Size>, causes: List<List<Size>> }
 // Tries several sources in place of blamed ones, as with two failed runs in place of their common
 // culture, or of the two cultures that they shared. Returns the swaps that fit within the margin
 // and cast suspicion on something new. It leaves the explanation as it found it.
-fn near_swaps(edit best: Explanation, stand_ins: Map<Size, List<StandIn>>) -> List<Swap> {
+fn near_swaps(
+  edit best: Explanation,
+  look_alikes: [List<Source>],
+  stand_ins: Map<Size, List<StandIn>>,
+) -> List<Swap> {
   suspects = Set.of(stand_ins.values().flat_map(candidates => within(candidates, margin)))
   prices = Prices.of(best)
   least = best.total - margin
   var swaps = List<Swap>(), suspected = copy suspects
-
-  // The blamed sources go first, since a plain split is the easiest to follow.
-  for source in best.reach.sources().sorted_by(source => not best.blamed.has(source)) {
-    trial = if best.blamed.has(source) {
-      search.split(edit best, source, prices, margin)
-    } else {
-      search.regroup(edit best, source, prices, margin)
+  for move in moves(best, look_alikes) {
+    trial = match move {
+      :split(source) => search.split(edit best, source, prices, margin)
+      :regroup(source) => search.regroup(edit best, source, prices, margin)
+      :exchange(plan) => search.exchange(edit best, plan)
     }
 
     is_near = best.total >= least and trial.blamed.all(cause => best.worth(cause) > best.cost)
@@ -280,6 +287,17 @@ fn near_swaps(edit best: Explanation, stand_ins: Map<Size, List<StandIn>>) -> Li
   }
 
   swaps
+}
+
+type Move = split(Size) | regroup(Size) | exchange(search.Exchange)
+
+// The simplest come first, since a plain split is the easiest to follow.
+fn moves(best: Explanation, look_alikes: [List<Source>]) -> List<Move> {
+  others = best.reach.sources().filter(source => not best.blamed.has(source))
+  plans = diagnosis.sides(best, look_alikes).flat_map(side => search.exchanges(best, side))
+  best.blamed.keys().sorted().map(source => Move.split(source))
+    + others.map(source => Move.regroup(source))
+    + plans.map(plan => Move.exchange(plan))
 }
 
 // For each source that a trial blamed, returns those that fit in its place to within `slack`,

@@ -1,6 +1,7 @@
 // Looks for the explanation with the highest total. Trying every set of sources is out of reach, so
 // it makes a good first choice, and then merges, splits and regroups sources for as long as that
 // helps.
+import graph
 import ./explanation { Chain, Change, Explanation, Gain, Reach }
 
 // Regrouping is tried for every source, so it has to be quick. It leaves alone any outbreaks that
@@ -8,7 +9,10 @@ import ./explanation { Chain, Change, Explanation, Gain, Reach }
 const max_regrouped = 500
 
 pub fn improve(edit best: Explanation) {
-  contenders = best.reach.sources().filter(source => best.gain(source).in_favor > best.cost)
+  contenders = best.reach.sources().filter(source => {
+    best.reach.batches_of[source].sum(batch => max(best.points[batch], 0)) > best.cost
+  })
+
   _ = fill(edit best, contenders)
 
   // The total when each source was last regrouped. It rises with every change that's kept.
@@ -150,6 +154,51 @@ fn merge(edit best: Explanation, pool: [Size]) -> Change {
   }
 
   change
+}
+
+// Sources to blame in place of others, all at once.
+pub data Exchange { outgoing: List<Size>, incoming: List<Size> }
+
+// Regrouping only reaches a source's own rivals, so it can't get from many runs to as many
+// cultures. This explains the farm afresh from one side, such as its runs alone, and returns each
+// separate part in which that differs.
+pub fn exchanges(best: Explanation, side: [Size]) -> List<Exchange> {
+  var other = Explanation(best.reach, best.points, best.cost)
+  _ = fill(edit other, side)
+  _ = merge(edit other, side)
+  differing = (
+    best.blamed.difference(other.blamed).keys() + other.blamed.difference(best.blamed).keys()
+  ).sorted()
+  var parts = graph.UnionFind()
+  for source in differing {
+    batches = best.reach.batches_of[source]
+    for batch in batches { _ = parts.union(batches[0], batch) }
+  }
+
+  differing
+    .group_by(source => parts.find(best.reach.batches_of[source][0]))
+    .map((_, part) => Exchange {
+      outgoing: part.filter(source => best.blamed.has(source)),
+      incoming: part.filter(source => not best.blamed.has(source)),
+    })
+}
+
+// Makes an exchange, and then takes back any source that was better than what replaced it.
+pub fn exchange(edit best: Explanation, plan: Exchange) -> Change {
+  var change = Change { blamed: plan.incoming, acquitted: plan.outgoing }
+  for source in plan.outgoing { best.acquit(source) }
+  for source in plan.incoming { best.blame(source) }
+  change.add(merge(edit best, plan.outgoing))
+  change
+}
+
+// Makes each exchange with a side that raises the total.
+pub fn improve_from(edit best: Explanation, side: [Size]) {
+  for plan in exchanges(best, side) {
+    before = best.total
+    change = exchange(edit best, plan)
+    if best.total <= before { best.undo(change) }
+  }
 }
 
 // Returns the affordable sources that expose a contaminated batch that only this one explains.
