@@ -63,6 +63,9 @@ read, and 3 if the output was lost.
   for this, and leads remove nothing.
 - If no source has enough evidence to rule out chance, the best are given as **leads**. Each is
   scored on all that it exposed. There are no leads beside an outbreak.
+- The search tries sources in an order that comes from their dates and inspected bags. Names only
+  order those that these can't tell apart, as in two halves of a farm that mirror each other, and there
+  they can still, rarely, change a verdict.
 
 Each suspect's exposed batches are listed, and the report ends with all of them together, unless
 the outbreak is [old](#old-outbreaks). For a less likely source, use `exposed`.
@@ -217,6 +220,7 @@ Only tested:
   both sides' uninspected bags were always to be pulled.
 - That each spoiled bag is counted exactly once, and which bags a tie lists. Both are read back from
   the reports of 2,000 made-up farms, half of them with transfers on different days.
+- That names don't decide what's suspected, on 600 made-up farms that are each named in three ways.
 - The warnings and the exit codes.
 - Size. With no dated sources, a farm of 62,000 batches and 2 million bags takes 1 to 15 seconds, or
   about a minute if it has many thousands of outbreaks. slow/outbreaks.sh tries those. If each of its

@@ -1,6 +1,7 @@
 // Finds a farm's best explanation, together with its ordinary loss rate. Each depends on the other.
 import ./explanation { Explanation, Reach }
 import ./farm { Farm, Source }
+import ./precedence
 import ./scoring { LossRate }
 import ./search
 
@@ -23,7 +24,9 @@ pub fn diagnose(records: Farm) -> Diagnosis {
     batches_of.push(evidence)
   }
 
-  reach = Frozen.of(Reach(batches_of, records.batches.size))
+  order = precedence.order(records, look_alikes, Reach(batches_of, records.batches.size))
+  look_alikes = order.map(at => look_alikes[at])
+  reach = Frozen.of(Reach(order.map(at => batches_of[at]), records.batches.size))
   cost = scoring.cost_of_blame(look_alikes.sum(group => group.size))
 
   // From a low rate, heavy losses all over the farm get pinned on everyone's ancestor. From the

@@ -168,7 +168,12 @@ pub fn Explanation.worth(self, source: Size) -> Int {
   @worths[source]
 }
 
-// Returns the other blamed sources that expose a contaminated batch of this one's, in order.
+// Returns what the total would be if the source weren't blamed.
+pub fn Explanation.total_without(self, source: Size) -> Int {
+  if @blamed.has(source) { @total - @worths[source] + @cost } else { @total }
+}
+
+// Returns the other blamed sources that expose a contaminated batch of this one's.
 fn Explanation.neighbors(self, source: Size) -> List<Size> {
   var found = Set<Size>()
   for batch in @reach.batches_of[source] {
@@ -178,7 +183,7 @@ fn Explanation.neighbors(self, source: Size) -> List<Size> {
     }
   }
 
-  found.keys().sorted()
+  found.keys()
 }
 
 // Returns the neighbors that a source competes with: each is the only explanation for a
@@ -243,11 +248,12 @@ fn cancel_or_push(edit opposite: List<Size>, edit same: List<Size>, source: Size
   if opposite.find(source) is some(at) { _ = opposite.remove(at) } else { same.push(source) }
 }
 
-// Blames a source, and acquits those that are then no longer worth their cost.
-pub fn Explanation.bring_in(edit self, source: Size) -> Change {
+// Blames a source, and acquits those that are then no longer worth their cost. Acquitting one can
+// make another worth keeping, so the weakest goes first, unless `first` names another.
+pub fn Explanation.bring_in(edit self, source: Size, first: Size? = none) -> Change {
   var change = Change { blamed: [source] }
   @blame(source)
-  for other in @neighbors(source) {
+  for other in @neighbors(source).sorted_by(other => (other != first, @worths[other], other)) {
     if @worth(other) > @cost { continue }
     @acquit(other)
     change.acquitted.push(other)

@@ -177,7 +177,7 @@ fn alternative_of(look_alikes: [List<Source>], swap: Swap) -> Alternative {
   claim every cause in result.causes { are_whole_groups(look_alikes, cause) }
 
   Alternative {
-    replaced: swap.replaced.map(at => look_alikes[at][0]),
+    replaced: swap.replaced.map(at => look_alikes[at][0]).sorted_by(source => source.order()),
     causes: swap.causes.map(cause => members(look_alikes, cause)),
   }
 }
@@ -226,18 +226,33 @@ fn try_stand_ins(edit best: Explanation, pool: [Size]) -> Map<Size, List<StandIn
 
     rivals = best.rivals_of(source)
     if rivals.is_empty() { continue }
-    trial = best.bring_in(source)
-    for rival in rivals {
-      // A rival that's still blamed has batches that this source can't explain.
-      lost = if best.blamed.has(rival) { best.worth(rival) - best.cost } else { 0 }
-      stand_ins.get_or_insert(rival, [])
-        .push(StandIn { source, change: best.total - lost - before })
+    for rival, total in totals_in_place_of(edit best, source, rivals) {
+      stand_ins.get_or_insert(rival, []).push(StandIn { source, change: total - before })
     }
-
-    best.undo(trial)
   }
 
   stand_ins
+}
+
+// Returns the total with the source in place of each rival. It leaves the explanation as it found
+// it.
+fn totals_in_place_of(edit best: Explanation, source: Size, rivals: [Size]) -> Map<Size, Int> {
+  // An ancestor can have thousands of rivals, so one trial serves for nearly all of them.
+  trial = best.bring_in(source)
+  var totals = Map.of(rivals, rival => (rival, best.total_without(rival)))
+  kept = rivals.filter(rival => best.blamed.has(rival))
+  best.undo(Change { acquitted: trial.acquitted })
+
+  // These were only kept because another was acquitted before them.
+  spared = kept.filter(rival => best.worth(rival) <= best.cost)
+  best.acquit(source)
+  for rival in spared {
+    retrial = best.bring_in(source, first: rival)
+    totals[rival] = best.total
+    best.undo(retrial)
+  }
+
+  totals
 }
 
 // A lead isn't known to be at fault, so it explains nothing away. Each source that competes with
@@ -268,7 +283,7 @@ fn near_swaps(
   suspects = Set.of(stand_ins.values().flat_map(candidates => within(candidates, margin)))
   prices = Prices.of(best)
   least = best.total - margin
-  var swaps = List<Swap>(), suspected = copy suspects
+  var swaps = List<(Move, Swap)>(), suspected = copy suspects
   for move in moves(best, look_alikes) {
     trial = match move {
       :split(source) => search.split(edit best, source, prices, margin)
@@ -278,15 +293,28 @@ fn near_swaps(
 
     is_near = best.total >= least and trial.blamed.all(cause => best.worth(cause) > best.cost)
     if is_near and trial.blamed.size > 1 and trial.blamed.any(cause => not suspected.has(cause)) {
-      causes = candidates_for(edit best, trial, suspects, prices, best.total - least)
+      blamed = trial.blamed.sorted_by(cause => look_alikes[cause][0].order())
+      causes = candidates_for(edit best, blamed, suspects, prices, best.total - least)
       for cause in causes { suspected.extend(cause) }
-      swaps.push(Swap { replaced: trial.acquitted.sorted(), causes })
+      swaps.push((move, Swap { replaced: trial.acquitted, causes }))
     }
 
     best.undo(trial)
   }
 
+  // They're reported in the farm's order, and not the search's.
   swaps
+    .sorted_by(((move, swap)) => match move {
+      :split(source) => (0, look_alikes[source][0].order())
+      :regroup(_) => (1, first_cause(look_alikes, swap))
+      :exchange(_) => (2, first_cause(look_alikes, swap))
+    })
+    .map(((_, swap)) => swap)
+}
+
+fn first_cause(look_alikes: [List<Source>], swap: Swap) -> (Int, Size, Int) {
+  swap.causes.flat_map(cause => cause).map(at => look_alikes[at][0].order()).min()
+    else panic("a swap has causes")
 }
 
 type Move = split(Size) | regroup(Size) | exchange(search.Exchange)
@@ -304,15 +332,15 @@ fn moves(best: Explanation, look_alikes: [List<Source>]) -> List<Move> {
 // itself included. Other suspects are left out, since they fit without the trial.
 fn candidates_for(
   edit best: Explanation,
-  trial: Change,
+  blamed: [Size],
   suspects: Set<Size>,
   prices: Prices,
   slack: Int,
 ) -> List<List<Size>> {
-  others = trial.blamed.flat_map(cause => search.competitors(best, cause, prices, slack))
-  pool = Set.of(trial.blamed + others.filter(other => not suspects.has(other)))
+  others = blamed.flat_map(cause => search.competitors(best, cause, prices, slack))
+  pool = Set.of(blamed + others.filter(other => not suspects.has(other)))
   stand_ins = try_stand_ins(edit best, pool.keys())
-  trial.blamed.sorted().map(cause => within(stand_ins[cause], slack))
+  blamed.map(cause => within(stand_ins[cause], slack))
 }
 
 fn within(candidates: [StandIn], slack: Int) -> List<Size> {
