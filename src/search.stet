@@ -20,16 +20,7 @@ pub fn improve(edit best: Explanation) {
   loop {
     start = best.total
     prices = Prices.of(best)
-    for source in contenders {
-      before = best.total
-      change = if best.blamed.has(source) {
-        split(edit best, source, prices, 0)
-      } else {
-        best.bring_in(source)
-      }
-
-      if best.total <= before { best.undo(change) }
-    }
+    split_or_merge(edit best, contenders, prices)
 
     // Regrouping is slower, so it waits until nothing else helps.
     if best.total > start { continue }
@@ -42,6 +33,26 @@ pub fn improve(edit best: Explanation) {
     }
 
     if best.total == start { return }
+  }
+}
+
+// Splits each blamed source in the pool and brings in each other one, wherever that raises the
+// total.
+fn split_or_merge(edit best: Explanation, pool: [Size], prices: Prices) {
+  for chain in best.reach.chains(pool) {
+    var prospects = best.prospects(chain)
+    for source in chain.first..=chain.last {
+      before = best.total
+      change = if best.blamed.has(source) {
+        split(edit best, source, prices, 0)
+      } else if prospects[source - chain.first] > best.cost {
+        best.bring_in(source)
+      } else {
+        continue
+      }
+
+      if best.total > before { prospects = best.prospects(chain) } else { best.undo(change) }
+    }
   }
 }
 
