@@ -4,13 +4,35 @@ import server/scenarios
 import ./bags { Tally }
 import ./dated { check_trace }
 import ./ranking
-import ./tangled { Tangle }
+import ./tangled { Made, Tangle }
 
 // With R3 blamed, either of R1 and R2 is needless, but not both.
 const shared_batches = embed "../test/names/shared_batches/"
 
 test "a run is scored in place of its rival, whichever of two has the earlier name" with scenarios {
   check_trace(shared_batches)
+}
+
+fn spoiled_batch(name: Str, culture: Str, runs: List<Text>) -> Made {
+  Made { name, kind: "bags", parents: [culture], runs, bags: Tally { spoiled: 12, healthy: 8 } }
+}
+
+// Putting C1 in place of its rivals leads to two causes. It takes C2 to lead to three, though C0 is
+// one of those.
+test "sets of separate causes are in the farm's order of the first source that leads to each" {
+  cultures = ["C0", "C1", "C2"].map(name => Made { name, kind: "culture" })
+  batches = [
+    spoiled_batch("B0", "C2", ["R5"]),
+    spoiled_batch("B1", "C1", ["R1", "R6"]),
+    spoiled_batch("B2", "C1", ["R2", "R4"]),
+    spoiled_batch("B3", "C0", ["R5"]),
+    spoiled_batch("B4", "C2", ["R5"]),
+    spoiled_batch("B5", "C2", ["R2"]),
+    Made { name: "Clean", kind: "bags", bags: Tally { healthy: 100 } },
+  ]
+
+  outbreaks = ranking.outbreaks(Tangle { made: cultures + batches }.load())
+  expect outbreaks[1].alternatives.map(alternative => alternative.causes.size) == [2, 3]
 }
 
 // Puts a random number and an underscore before each name, which shuffles their order.
