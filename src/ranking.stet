@@ -283,7 +283,10 @@ fn near_swaps(
   suspects = Set.of(stand_ins.values().flat_map(candidates => within(candidates, margin)))
   prices = Prices.of(best)
   least = best.total - margin
-  var swaps = List<(Move, Swap)>(), suspected = copy suspects
+  var swaps = Map<List<Size>, Swap>(), suspected = copy suspects
+
+  // Each swap is reported where the first move that leads to it comes in the farm's order.
+  var places = Map<List<Size>, (Int, (Int, Size, Int))>()
   for move in moves(best, look_alikes) {
     trial = match move {
       :split(source) => search.split(edit best, source, prices, margin)
@@ -292,29 +295,26 @@ fn near_swaps(
     }
 
     is_near = best.total >= least and trial.blamed.all(cause => best.worth(cause) > best.cost)
-    if is_near and trial.blamed.size > 1 and trial.blamed.any(cause => not suspected.has(cause)) {
+    if is_near and trial.blamed.size > 1 {
       blamed = trial.blamed.sorted_by(cause => look_alikes[cause][0].order())
-      causes = candidates_for(edit best, blamed, suspects, prices, best.total - least)
-      for cause in causes { suspected.extend(cause) }
-      swaps.push((move, Swap { replaced: trial.acquitted, causes }))
+      place = match move {
+        :split(source) => (0, look_alikes[source][0].order())
+        :regroup(source) => (1, look_alikes[source][0].order())
+        :exchange(_) => (2, look_alikes[blamed[0]][0].order())
+      }
+
+      if place <= (places.get(blamed) else place) { places[blamed] = place }
+      if blamed.any(cause => not suspected.has(cause)) {
+        causes = candidates_for(edit best, blamed, suspects, prices, best.total - least)
+        for cause in causes { suspected.extend(cause) }
+        swaps[blamed] = Swap { replaced: trial.acquitted, causes }
+      }
     }
 
     best.undo(trial)
   }
 
-  // They're reported in the farm's order, and not the search's.
-  swaps
-    .sorted_by(((move, swap)) => match move {
-      :split(source) => (0, look_alikes[source][0].order())
-      :regroup(_) => (1, first_cause(look_alikes, swap))
-      :exchange(_) => (2, first_cause(look_alikes, swap))
-    })
-    .map(((_, swap)) => swap)
-}
-
-fn first_cause(look_alikes: [List<Source>], swap: Swap) -> (Int, Size, Int) {
-  swap.causes.flat_map(cause => cause).map(at => look_alikes[at][0].order()).min()
-    else panic("a swap has causes")
+  swaps.keys().sorted_by(blamed => places[blamed]).map(blamed => swaps[blamed])
 }
 
 type Move = split(Size) | regroup(Size) | exchange(search.Exchange)
