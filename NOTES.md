@@ -1,7 +1,10 @@
 # Notes
 
 ## Open questions
-None.
+- **Should a suspect's mirror image be suspected too?** Say three cultures and three runs cross in a
+  ring, and each has the same dates and counts as the next. Several sets of sources then fit exactly as
+  well, the search may report only some of them, and names decide which. Suspecting every mirror image
+  would need a new kind of notice, so for now README.md gives this as a limit.
 
 ## Rules that must always hold
 1. An exposure list has everything downstream of its source, including bags seeded from grain that
@@ -55,7 +58,8 @@ None.
 - Ordinary losses are estimated from the bags that no blamed source exposed, up to 1 in 3. Leads are
   weighed against 1 in 50.
 - Separate causes are listed under each outbreak whose source they'd replace, and only if one of them
-  isn't already suspected.
+  isn't already suspected. Sets that replace one source come first. The rest go by the first source
+  that leads to each, in the order of equal scores.
 - Where outbreaks have more than 500 inspected batches between them, each is tried against single
   sources and one set of narrower ones. Together, they're only tried against the farm's runs alone,
   and its cultures, grain and bags alone.

@@ -64,8 +64,9 @@ read, and 3 if the output was lost.
 - If no source has enough evidence to rule out chance, the best are given as **leads**. Each is
   scored on all that it exposed. There are no leads beside an outbreak.
 - The search tries sources in an order that comes from their dates and inspected bags. Names only
-  order those that these can't tell apart, as in two halves of a farm that mirror each other, and there
-  they can still, rarely, change a verdict.
+  order those that these can't tell apart, as in parts of a farm that mirror each other bag for bag and
+  day for day. If such parts also share runs or cultures, names can still change a verdict, and so
+  what's to be pulled.
 
 Each suspect's exposed batches are listed, and the report ends with all of them together, unless
 the outbreak is [old](#old-outbreaks). For a less likely source, use `exposed`.
@@ -85,6 +86,8 @@ reported whatever its size. These limits remain:
 - A tie goes by the scores. A side isn't named if fewer sources explain the same bags, if other sources
   beat it by more than 100 points, or if one of its own has too little evidence to be blamed. That's
   likelier on a farm with few healthy bags. Leads have no separate causes.
+- A side can be named without one of its sources, if others fit that one's spoiled bags better, as
+  when it also exposed healthy batches.
 - If batches have several cultures or runs upstream, a large tie can still be missed.
 - Each outbreak in a tie lists every separate cause, so the report grows with the square of their number.
 
@@ -186,10 +189,9 @@ Proved:
 - **Runs that stand out.** Adding them changes no score, suspect or separate cause, and takes no batch
   off TO PULL OR CHECK, with or without `--since`. Which runs stand out is only tested.
 - **The report.** Each outbreak or lead that isn't old gets its ranking, an exposure list for every
-  suspect and partial suspect, and a notice of any tie, separate causes or runs that stand out.
-  An exposure
-  list has one row for each exposed batch. The batches for TO PULL OR CHECK are exactly those on these
-  lists.
+  suspect and partial suspect, and a notice of any tie, separate causes or runs that stand out. An
+  exposure list has one row for each exposed batch. The batches for TO PULL OR CHECK are exactly those
+  on these lists.
 - **Old outbreaks.** An outbreak or lead is old exactly if all that its suspects and partial suspects
   exposed had its last transfer before the `--since` date. With no date, nothing is old. A batch made or
   seeded on or after the date is never taken off TO PULL OR CHECK. Each old one gets a paragraph, and
