@@ -184,10 +184,6 @@ pub proof fn standouts_take_nothing_off(
       if puts_at_risk(records, outbreak, at) { puts_at_risk(records, after[i], at) }
     }
   }
-
-  prove every i, outbreak in before {
-    if is_all_dealt_with(records, after[i], since) { is_all_dealt_with(records, outbreak, since) }
-  }
 }
 
 fn exposed_in(records: Farm, outbreak: Outbreak) -> Set<Size> {
