@@ -1,35 +1,30 @@
 # Notes
 
-## Open questions
-- **Should a suspect's mirror image be suspected too?** Say three cultures and three runs cross in a
-  ring, and each has the same dates and counts as the next. Several sets of sources then fit exactly as
-  well, the search may report only some of them, and names decide which. Suspecting every mirror image
-  would need a new kind of notice, so for now README.md gives this as a limit.
-
 ## Rules that must always hold
 1. An exposure list has everything downstream of its source, including bags seeded from grain that
    went through a suspect run, and nothing else. A dated source's list has the batch itself, all that
    it seeded on or after the date, everything downstream of that, and nothing else.
-2. A bag that nobody inspected is unknown. It never counts for or against a source.
-3. A bag that was found spoiled is never forgotten.
+2. An earlier date never lists less than a later one, and the whole batch lists all that any date
+   does. Uninspected work is never left off because a later date fits the same inspected bags.
+3. A bag that nobody inspected is unknown. It never counts for or against a source.
 4. Healthy bags count against a source, so a culture isn't blamed just for being everyone's
    ancestor.
-5. When the records can't tell two sources apart, the report names both and says so. Among less
-   likely sources, which are shown or left out together, their shared rank is all that says so. The
-   rule holds for an old outbreak or lead too.
-6. A broken record is never skipped in silence.
-7. If the records are accepted, every line after the header that isn't blank was read as a record of
-   its own. A line of empty cells is blank.
-8. Each spoiled bag is counted exactly once: in one heading or old outbreak's or lead's paragraph,
-   among the other spoiled bags that a suspect exposed, or among the bags that no suspect exposed.
-9. A batch that's left out of a tie's list is still on its exposure lists and under TO PULL OR CHECK.
-10. An earlier date never lists less than a later one, and the whole batch lists all that any date
-    does.
-11. Uninspected work is never left off because a later date fits the same inspected bags.
-12. `--since` changes no score, verdict or count.
-13. `--since` never takes a batch made or seeded on or after its date off TO PULL OR CHECK.
-14. Without `--since`, nothing is old. If nothing is old, the report is the same as without it.
-15. The rule for runs that stand out changes no score, and never takes a batch off TO PULL OR CHECK.
+5. A bag that was found spoiled is never forgotten, and is counted exactly once: in one heading or old
+   outbreak's or lead's paragraph, among the other spoiled bags that a suspect exposed, or among the
+   bags that no suspect exposed.
+6. When the records can't tell two sources apart, the report names both and says so, even for an old
+   outbreak or lead. Among less likely sources, which are shown or left out together, their shared
+   rank is all that says so.
+7. No record is skipped in silence, broken or not. If the records are accepted, every line after the
+   header that isn't blank was read as a record of its own. A line of empty cells is blank.
+8. All that a suspect or partial suspect exposed is on its exposure list and under TO PULL OR CHECK,
+   even a batch that a tie leaves off its list of bags to inspect. Only `--since` can take a batch off,
+   and never one that was made or seeded on or after its date.
+9. `--since` only cuts down old outbreaks and leads, and without it nothing is old. It changes no
+   score, verdict or count, nor the bags that another outbreak's tie lists. If nothing is old, it
+   changes nothing at all.
+10. The rule for runs that stand out only adds partial suspects. It changes no score, and never takes
+    a batch off TO PULL OR CHECK.
 
 ## Other rules
 - A batch that was split over two runs counts as wholly exposed to both.
@@ -39,13 +34,11 @@
 - Dates pick the latest inspection, order the lists, raise warnings and decide what's old. They only
   limit exposure for a dated source, and then only on the transfers out of its own batch.
 - For `--since`, every row of transfers.csv counts, even one with an empty `from`. The dates of runs
-  and inspections don't. What partial suspects exposed counts toward whether an outbreak is old.
-- An old outbreak still keeps the batches that it surely exposed out of another's list of bags to
-  inspect.
+  and inspections don't.
 - If one batch seeded another on several days, each is a day on which it seeded something. A dated
   source exposes the other if any of them is on or after its date, and "Reached" names it once.
-- The more sources exposed an inspected batch, the more evidence it takes to blame one. Dated sources
-  count toward that like any other.
+- The more of a farm's sources, dated or not, exposed any inspected batch, the more evidence it takes
+  to blame one.
 - Two inspections of one batch on one day have to agree, and its spoiled count can't go down.
 - All rows for one batch have to agree on its kind and count, and all rows for one run on its date.
 - A missing parent gets a warning for bags, and for grain that went through a run and then seeded
