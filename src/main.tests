@@ -1,5 +1,6 @@
 // These tests run the real main on a simulated machine.
 import server/scenarios { CommandResult, run_command, start_command, write_file }
+import ./samples { texts }
 
 const transfers: [u8] = embed "../example/transfers.csv"
 const runs: [u8] = embed "../example/runs.csv"
@@ -84,6 +85,69 @@ test "a doubtful record gets a warning, and is still used" with scenarios {
       stderr: "warning: inspections.csv:9: B1 was inspected before it was made on 2026-02-23\n",
     }
   })
+}
+
+// Runs a command on these records in place of the example's.
+fn check(command: Str, files: Texts, expected: CommandResult) {
+  with_example(() => {
+    write_file("farm/transfers.csv", files.transfers)
+    write_file("farm/runs.csv", files.runs)
+    write_file("farm/inspections.csv", files.inspections)
+    expect run_command(command) == expected
+  })
+}
+
+test "a name can be a number, even one that a run and a batch share" with scenarios {
+  files = texts(
+    [
+      "2026-01-01,,Oyster,culture,", "2026-01-12,Oyster,7,grain,", "2026-02-01,7,B1,bags,20",
+      "2026-02-01,Oyster,B2,bags,10",
+    ],
+    ["2026-01-11,6,7", "2026-02-01,8,B1", "2026-02-01,7,B2"],
+    ["2026-03-01,B1,18,2"],
+  )
+  stdout = """
+    Exposed by sterilizer run 7: 1 batch, with 10 bags
+      Batch  Kind  Date        Spoiled  Healthy  Unknown  Reached
+      B2     bags  2026-02-01        0        0       10  in the run
+
+    Exposed by grain 7: 2 batches, with 20 bags
+      Batch  Kind   Date        Spoiled  Healthy  Unknown  Reached
+      7      grain  2026-01-12                             the source
+      B1     bags   2026-02-01        2       18        0  from 7
+
+    """
+  check("exposed farm 7", files, CommandResult { stdout })
+}
+
+test "a farm with no inspections gets a summary, and its warnings" with scenarios {
+  files = texts(
+    ["2026-01-01,,Oyster,culture,", "2026-02-01,Oyster,B1,bags,20", "2026-02-01,Oyster,B2,bags,5"],
+    ["2026-02-01,R1,B1"],
+    [],
+  )
+  check("trace farm", files, CommandResult {
+    stdout: "25 bags: 0 spoiled, 0 healthy, 25 unknown. No bags have been inspected, so there's nothing to trace.\n",
+    stderr: "warning: no sterilizer run is recorded for B2\n",
+  })
+}
+
+test "a lineage that loops stops the trace" with scenarios {
+  files = texts(
+    [
+      "2026-01-01,,Oyster,culture,", "2026-01-12,Oyster,G1,grain,", "2026-01-19,G1,Oyster,culture,",
+      "2026-02-01,G1,B1,bags,20",
+    ],
+    ["2026-02-01,R1,B1"],
+    ["2026-03-01,B1,8,12"],
+  )
+  stderr = """
+    transfers.csv:2: Oyster descends from itself
+    transfers.csv:3: G1 descends from itself
+    moldtrace: nothing was traced, because the records have 2 problems
+
+    """
+  check("trace farm", files, CommandResult { exit_code: 1, stderr })
 }
 
 test "a wrong name or folder exits with 2" with scenarios {

@@ -1,3 +1,5 @@
+import server/scenarios
+import ./dated { check_trace }
 import ./samples { Shelf, farm_of, shelf }
 
 const clean_shelves: List<Shelf> = [shelf("Clean", "R8", 0, 20), shelf("Clean", "R9", 0, 20)]
@@ -221,4 +223,17 @@ test "with no bags to compare, the report ends the same way with or without a li
   expect each(words(shelves), words_since(shelves, "2026-03-02")).ends_with(
     "The suspects exposed every inspected bag, so there's nothing to compare them with. A cause that isn't in the records, such as the room's air, would look the same."
   )
+}
+
+const two_leads = embed "../test/report/two_leads/"
+
+test "leads are numbered, and each has its own tie and exposure lists" with scenarios {
+  check_trace(two_leads)
+}
+
+// This farm's inspections have semicolons, a column of notes, and names in lower case.
+const heavy_losses = embed "../test/report/heavy_losses/"
+
+test "a report can end with a warning of heavy losses that no suspect exposed" with scenarios {
+  check_trace(heavy_losses)
 }

@@ -29,3 +29,11 @@ test "a quarter of the outbreak's other bags may be spoiled" with scenarios {
 }
 
 test "with one more spoiled, no run is suspected" with scenarios { check_trace(over_a_quarter) }
+
+const beside_causes = embed "../test/standouts/beside_causes/"
+
+test "a run that stands out comes after the separate causes, even in an old outbreak"
+    with scenarios {
+  check_trace(beside_causes)
+  check_since(beside_causes, "2026-02-02")
+}

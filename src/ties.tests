@@ -20,6 +20,13 @@ test "so are three, when each has 252 inspected batches" {
   expect text.count(":\n  culture C0\n  culture C1\n  culture C2\n") == 3
 }
 
+const two_sets_of_causes = embed "../test/ties/two_sets_of_causes/"
+
+test "runs and cultures that each fit as well as their ancestor get a notice each, runs first"
+    with scenarios {
+  check_trace(two_sets_of_causes)
+}
+
 // What a tied farm has besides its spoiled batches.
 type Extra = nothing | dates | healthy_batches | ancestor_and_failed_run
 
