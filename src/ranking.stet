@@ -1,15 +1,17 @@
 // Ranks the sources that could have caused each outbreak.
 //
-// Each source in the best explanation stands for one outbreak. Which source the search picked may
-// have been a toss-up, so every other is tried in its place, alone and together with others.
+// Each source in the best explanation stands for one outbreak, and is ranked among its stand-ins.
+// Separate causes and runs that stand out then add partial suspects. If nothing is blamed there are
+// only leads, which are ranked in the same way, but have no partial suspects.
 import ./diagnosis { Diagnosis }
-import ./explanation { Change, Explanation }
+import ./explanation { Explanation }
 import ./farm { Farm, Source }
-import ./search { Prices }
+import ./stand_in { StandIn }
 import ./standouts
+import ./swaps { Swap }
 
 // Sources that are within this many points, a factor of 10, can't be told apart.
-pub const margin = 100
+const margin = 100
 
 // With this many points more than the cost of blame, a factor of 100, the evidence is strong.
 const strong_surplus = 200
@@ -26,7 +28,7 @@ pub data Outbreak {
   // These two are in order of score. The first is never empty.
   suspects: List<Ranked>,
   less_likely: List<Ranked>,
-  alternatives: List<Alternative>,
+  alternatives: List<Alternative> = [],
   // The further partial suspects: each run that stands out, together with its look-alikes.
   standouts: List<List<Source>> = [],
 }
@@ -51,38 +53,55 @@ pub spec fn Outbreak.has_suspect(self, source: Source) -> Bool {
     }
 }
 
-// Returns the outbreaks, best supported first.
+// Returns the outbreaks, or else the leads, best supported first.
 pub fn outbreaks(records: Farm) -> List<Outbreak> {
   claim every outbreak in result { keeps_ties(records, outbreak) }
   claim every outbreak in result { is_cut_at_margin(outbreak) }
 
-  var found = diagnosis.diagnose(records)
-  is_weak = found.best.blamed.is_empty()
-  if is_weak { found.best = found.leads(records, margin) }
-  stand_ins = if is_weak {
-    stand_ins_for_leads(found.best)
+  found = diagnosis.diagnose(records)
+  all = if found.best.blamed.is_empty() {
+    leads(records, found)
   } else {
-    try_stand_ins(edit found.best, found.best.reach.sources())
+    blamed_outbreaks(records, found)
   }
 
-  swaps: List<Swap> = if is_weak {
-    []
-  } else {
-    near_swaps(edit found.best, found.look_alikes, stand_ins)
+  all.sorted_by(outbreak => (-outbreak.suspects[0].score, outbreak.spoiled_batches.first() else 0))
+}
+
+fn leads(records: Farm, found: Diagnosis) -> List<Outbreak> {
+  proved require every group in found.look_alikes { records.has_all_look_alikes(group) }
+  claim every lead in result { keeps_ties(records, lead) and is_cut_at_margin(lead) }
+
+  best = found.leads(records, margin)
+  var all = List<Outbreak>()
+  for lead, candidates in stand_in.for_leads(best) {
+    invariant every done in all { keeps_ties(records, done) and is_cut_at_margin(done) }
+
+    all.push(rank(records, found.look_alikes, best, lead, candidates, :weak))
   }
+
+  all
+}
+
+// Returns an outbreak for each blamed source.
+fn blamed_outbreaks(records: Farm, take found: Diagnosis) -> List<Outbreak> {
+  proved require every group in found.look_alikes { records.has_all_look_alikes(group) }
+  claim every outbreak in result { keeps_ties(records, outbreak) and is_cut_at_margin(outbreak) }
+
+  stand_ins = stand_in.for_blamed(edit found.best, found.best.reach.sources())
+  near_swaps = swaps.in_farm_order(
+    swaps.find(edit found.best, found.look_alikes, stand_ins, margin),
+    found.look_alikes,
+  )
 
   var all = List<Outbreak>()
-  for blamed, candidates in stand_ins {
-    invariant every done in all { keeps_ties(records, done) }
-    invariant every done in all { is_cut_at_margin(done) }
+  for source, candidates in stand_ins {
+    invariant every done in all { keeps_ties(records, done) and is_cut_at_margin(done) }
 
-    worth = found.best.worth(blamed)
-    ranked = score_each(found.look_alikes, candidates, worth)
-    prove has_all_ties(records, ranked)
-    (suspects, less_likely) = divide(ranked)
-    prove has_all_ties(records, suspects)
-    alternatives = swaps
-      .filter(swap => swap.replaced.has(blamed))
+    strength = strength_of(found.best.worth(source) - found.best.cost)
+    ranked = rank(records, found.look_alikes, found.best, source, candidates, strength)
+    alternatives = near_swaps
+      .filter(swap => swap.replaced.has(source))
       .map(swap => alternative_of(found.look_alikes, swap))
     prove every alternative in alternatives {
       every cause in alternative.causes { records.has_all_look_alikes(cause) }
@@ -90,21 +109,31 @@ pub fn outbreaks(records: Farm) -> List<Outbreak> {
       whole_groups_have_all_look_alikes(records, found.look_alikes, cause)
     }
 
-    outbreak = Outbreak {
-      spoiled_batches: found.best.own_batches(blamed)
-        .filter(at => records.batches[at].tally.spoiled > 0)
-        .sorted(),
-      strength: if is_weak { :weak } else { strength_of(worth - found.best.cost) },
-      suspects,
-      less_likely,
-      alternatives,
-    }
-
-    prove keeps_ties(records, outbreak)
-    all.push(if is_weak { outbreak } else { with_standouts(records, found, outbreak) })
+    all.push(with_standouts(records, found, Outbreak { ..ranked, alternatives }))
   }
 
-  all.sorted_by(outbreak => (-outbreak.suspects[0].score, outbreak.spoiled_batches.first() else 0))
+  all
+}
+
+// Ranks the candidates for the place of a source that `best` blames. It adds no partial suspects.
+fn rank(
+  records: Farm,
+  look_alikes: [List<Source>],
+  best: Explanation,
+  source: Size,
+  candidates: [StandIn],
+  strength: Strength,
+) -> Outbreak {
+  proved require every group in look_alikes { records.has_all_look_alikes(group) }
+  claim keeps_ties(records, result) and is_cut_at_margin(result)
+
+  ranked = score_each(look_alikes, candidates, best.worth(source))
+  prove has_all_ties(records, ranked)
+  (suspects, less_likely) = divide(ranked)
+  prove has_all_ties(records, suspects)
+  spoiled_batches =
+    best.own_batches(source).filter(at => records.batches[at].tally.spoiled > 0).sorted()
+  Outbreak { spoiled_batches, strength, suspects, less_likely }
 }
 
 // Makes partial suspects of the runs that stand out.
@@ -178,7 +207,7 @@ fn alternative_of(look_alikes: [List<Source>], swap: Swap) -> Alternative {
 
   Alternative {
     replaced: swap.replaced.map(at => look_alikes[at][0]).sorted_by(source => source.order()),
-    causes: swap.causes.map(cause => members(look_alikes, cause)),
+    causes: swap.causes.map(cause => members(look_alikes, cause.candidates)),
   }
 }
 
@@ -208,143 +237,6 @@ proof fn whole_groups_have_all_look_alikes(
 
 fn strength_of(surplus: Int) -> Strength {
   if surplus >= strong_surplus { :strong } else { :moderate }
-}
-
-// One of the explanation's sources, and how its total changes if that replaces a blamed one.
-data StandIn { source: Size, change: Int }
-
-// For each blamed source, returns those from the pool that could take its place, itself included.
-// It leaves the explanation as it found it.
-fn try_stand_ins(edit best: Explanation, pool: [Size]) -> Map<Size, List<StandIn>> {
-  var stand_ins = Map<Size, List<StandIn>>()
-  before = best.total
-  for source in pool {
-    if best.blamed.has(source) {
-      stand_ins.get_or_insert(source, []).push(StandIn { source, change: 0 })
-      continue
-    }
-
-    rivals = best.rivals_of(source)
-    if rivals.is_empty() { continue }
-    for rival, total in totals_in_place_of(edit best, source, rivals) {
-      stand_ins.get_or_insert(rival, []).push(StandIn { source, change: total - before })
-    }
-  }
-
-  stand_ins
-}
-
-// Returns the total with the source in place of each rival. It leaves the explanation as it found
-// it.
-fn totals_in_place_of(edit best: Explanation, source: Size, rivals: [Size]) -> Map<Size, Int> {
-  // An ancestor can have thousands of rivals, so one trial serves for nearly all of them.
-  trial = best.bring_in(source)
-  var totals = Map.of(rivals, rival => (rival, best.total_without(rival)))
-  kept = rivals.filter(rival => best.blamed.has(rival))
-  best.undo(Change { acquitted: trial.acquitted })
-
-  // These were only kept because another was acquitted before them.
-  spared = kept.filter(rival => best.worth(rival) <= best.cost)
-  best.acquit(source)
-  for rival in spared {
-    retrial = best.bring_in(source, first: rival)
-    totals[rival] = best.total
-    best.undo(retrial)
-  }
-
-  totals
-}
-
-// A lead isn't known to be at fault, so it explains nothing away. Each source that competes with
-// one is scored on all that it exposed.
-fn stand_ins_for_leads(leads: Explanation) -> Map<Size, List<StandIn>> {
-  var stand_ins = Map<Size, List<StandIn>>()
-  for source, batches in leads.reach.batches_of {
-    score = batches.sum(batch => leads.points[batch])
-    for lead in leads.rivals_of(source) {
-      stand_ins.get_or_insert(lead, []).push(StandIn { source, change: score - leads.worth(lead) })
-    }
-  }
-
-  stand_ins
-}
-
-// An alternative, in the explanation's numbers.
-data Swap { replaced: List<Size>, causes: List<List<Size>> }
-
-// Tries several sources in place of blamed ones, as with two failed runs in place of their common
-// culture, or of the two cultures that they shared. Returns the swaps that fit within the margin
-// and cast suspicion on something new. It leaves the explanation as it found it.
-fn near_swaps(
-  edit best: Explanation,
-  look_alikes: [List<Source>],
-  stand_ins: Map<Size, List<StandIn>>,
-) -> List<Swap> {
-  suspects = Set.of(stand_ins.values().flat_map(candidates => within(candidates, margin)))
-  prices = Prices.of(best)
-  least = best.total - margin
-  var swaps = Map<List<Size>, Swap>(), suspected = copy suspects
-
-  // Each swap is reported where the first move that leads to it comes in the farm's order.
-  var places = Map<List<Size>, (Int, (Int, Size, Int))>()
-  for move in moves(best, look_alikes) {
-    trial = match move {
-      :split(source) => search.split(edit best, source, prices, margin)
-      :regroup(source) => search.regroup(edit best, source, prices, margin)
-      :exchange(plan) => search.exchange(edit best, plan)
-    }
-
-    is_near = best.total >= least and trial.blamed.all(cause => best.worth(cause) > best.cost)
-    if is_near and trial.blamed.size > 1 {
-      blamed = trial.blamed.sorted_by(cause => look_alikes[cause][0].order())
-      place = match move {
-        :split(source) => (0, look_alikes[source][0].order())
-        :regroup(source) => (1, look_alikes[source][0].order())
-        :exchange(_) => (2, look_alikes[blamed[0]][0].order())
-      }
-
-      if place <= (places.get(blamed) else place) { places[blamed] = place }
-      if blamed.any(cause => not suspected.has(cause)) {
-        causes = candidates_for(edit best, blamed, suspects, prices, best.total - least)
-        for cause in causes { suspected.extend(cause) }
-        swaps[blamed] = Swap { replaced: trial.acquitted, causes }
-      }
-    }
-
-    best.undo(trial)
-  }
-
-  swaps.keys().sorted_by(blamed => places[blamed]).map(blamed => swaps[blamed])
-}
-
-type Move = split(Size) | regroup(Size) | exchange(search.Exchange)
-
-// The simplest come first, since a plain split is the easiest to follow.
-fn moves(best: Explanation, look_alikes: [List<Source>]) -> List<Move> {
-  others = best.reach.sources().filter(source => not best.blamed.has(source))
-  plans = diagnosis.sides(best, look_alikes).flat_map(side => search.exchanges(best, side))
-  best.blamed.keys().sorted().map(source => Move.split(source))
-    + others.map(source => Move.regroup(source))
-    + plans.map(plan => Move.exchange(plan))
-}
-
-// For each source that a trial blamed, returns those that fit in its place to within `slack`,
-// itself included. Other suspects are left out, since they fit without the trial.
-fn candidates_for(
-  edit best: Explanation,
-  blamed: [Size],
-  suspects: Set<Size>,
-  prices: Prices,
-  slack: Int,
-) -> List<List<Size>> {
-  others = blamed.flat_map(cause => search.competitors(best, cause, prices, slack))
-  pool = Set.of(blamed + others.filter(other => not suspects.has(other)))
-  stand_ins = try_stand_ins(edit best, pool.keys())
-  blamed.map(cause => within(stand_ins[cause], slack))
-}
-
-fn within(candidates: [StandIn], slack: Int) -> List<Size> {
-  candidates.filter(one => one.change >= -slack).map(one => one.source)
 }
 
 // Divides sources into those that can't be told from the best, and the rest.
