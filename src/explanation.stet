@@ -143,8 +143,12 @@ pub fn Explanation.gains(self, chain: Chain) -> List<Gain> {
 }
 
 // For each source in a chain, returns the most that bringing it in could earn toward its cost: its
-// gain, and all that could be saved by acquitting the blamed sources that it overlaps.
+// gain, and all that could be saved by acquitting the blamed sources that it overlaps. A trial
+// can't raise the total unless this is more than the cost.
 pub fn Explanation.prospects(self, chain: Chain) -> List<Int> {
+  // Acquitting a blamed source saves its cost and loses its stake, apart from the batches that the
+  // new source exposes too. So its saving changes with each of those, and it's none until the
+  // first.
   var savings = Map<Size, Int?>()
   @reach.sums(chain, batch => {
     (blamed, points) = (@blamed_for[batch][..], @points[batch])
@@ -153,6 +157,9 @@ pub fn Explanation.prospects(self, chain: Chain) -> List<Int> {
       edit counted = savings.get_or_insert(other, none)
       var saving = counted else (@cost - @stakes[other])
       if holder(blamed, points) == other { saving += points }
+
+      // A source that saves nothing can stay blamed, so only a positive saving counts. `sums` keeps
+      // a running total, which already has the earlier saving, so this adds just the difference.
       earned += max(saving, 0) - max(counted else 0, 0)
       counted = saving
     }

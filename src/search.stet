@@ -1,21 +1,37 @@
 // Looks for the explanation with the highest total. Trying every set of sources is out of reach, so
-// it makes a good first choice, and then merges, splits and regroups sources for as long as that
-// helps.
+// `improve` makes a good first choice, and then merges, splits and regroups sources for as long as
+// that helps. Those moves are local. An exchange reaches further, and replaces many sources at once
+// with others from one side, such as the runs. If no source is worth its cost, `leads` picks the
+// best of them anyway.
+//
+// Three shortcuts skip trials that would take too long on a large farm:
+// - `Explanation.prospects` skips merges. It's a true bound on what a merge can gain, and is worked
+//   out again after each change, so it never changes an answer.
+// - `Prices` and burdens do that job for splits and regroupings, whose trials blame several sources
+//   and so have no such bound. They're only estimates, and can change an answer.
+// - `max_regrouped` and `max_partner` skip regroupings and their partners by size alone. They can
+//   change an answer too, though only on a large farm.
 import graph
 import ./explanation { Chain, Change, Explanation, Gain, Reach }
+import ./prices { Prices, budget_for }
 
 // Regrouping is tried for every source, so it has to be quick. It leaves alone any outbreaks that
 // have more inspected batches than this between them.
 const max_regrouped = 500
 
+// For the same reason, it takes no source with more inspected batches than this as a partner.
+const max_partner = 500
+
 pub fn improve(edit best: Explanation) {
+  // No other source could be worth its cost, even if nothing else were blamed.
   contenders = best.reach.sources().filter(source => {
     best.reach.batches_of[source].sum(batch => max(best.points[batch], 0)) > best.cost
   })
 
   _ = fill(edit best, contenders)
 
-  // The total when each source was last regrouped. It rises with every change that's kept.
+  // The total when each source was last regrouped. It rises with every change that's kept, so while
+  // it's the same, that regrouping would only fail again.
   var regrouped_at = Map<Size, Int>()
   loop {
     start = best.total
@@ -36,74 +52,69 @@ pub fn improve(edit best: Explanation) {
   }
 }
 
-// Splits each blamed source in the pool and brings in each other one, wherever that raises the
+// Splits each blamed source in the pool and merges in each other one, wherever that raises the
 // total.
 fn split_or_merge(edit best: Explanation, pool: [Size], prices: Prices) {
+  _ = sweep(edit best, pool, (edit current, source, prospect) => if current.blamed.has(source) {
+    split(edit current, source, prices, 0)
+  } else {
+    try_merge(edit current, source, prospect)
+  })
+}
+
+// Brings in each source from the pool that's better than those that it makes needless.
+fn merge(edit best: Explanation, pool: [Size]) -> Change { sweep(edit best, pool, try_merge) }
+
+fn try_merge(edit best: Explanation, source: Size, prospect: Int) -> Change? {
+  if prospect <= best.cost or best.blamed.has(source) { none } else { best.bring_in(source) }
+}
+
+// Offers each source in the pool a trial, and keeps those that raise the total. `attempt` gets the
+// source and its current prospect, and returns none if it made no trial.
+fn sweep(
+  edit best: Explanation,
+  pool: [Size],
+  attempt: fn(edit Explanation, Size, Int) -> Change?,
+) -> Change {
+  var change = Change {}
   for chain in best.reach.chains(pool) {
     var prospects = best.prospects(chain)
     for source in chain.first..=chain.last {
       before = best.total
-      change = if best.blamed.has(source) {
-        split(edit best, source, prices, 0)
-      } else if prospects[source - chain.first] > best.cost {
-        best.bring_in(source)
+      trial = attempt(edit best, source, prospects[source - chain.first]) else continue
+      if best.total > before {
+        change.add(trial)
+        prospects = best.prospects(chain)
       } else {
-        continue
+        best.undo(trial)
       }
-
-      if best.total > before { prospects = best.prospects(chain) } else { best.undo(change) }
     }
   }
-}
 
-// How far the total would fall if each source were blamed as well. Working that out means going
-// through all of an ancestor's batches, which takes minutes if it's done again for each outbreak.
-pub type Prices { of_blame: List<Int> }
-
-pub fn Prices.of(best: Explanation) -> Prices {
-  Prices { of_blame: best.reach.sources().map(source => best.cost - best.gain(source).net()) }
-}
-
-// The most that replacing a blamed source can save: its cost, and the points of its clean batches.
-fn burden(best: Explanation, source: Size) -> Int {
-  best.cost + best.own_batches(source).sum(batch => max(-best.points[batch], 0))
+  change
 }
 
 // Replaces a blamed source with narrower ones, each of which explains only some of its batches. It
-// passes over any whose price alone would lower the total by more than `slack`.
+// only tries those that are affordable if the total may fall by `slack`.
 pub fn split(edit best: Explanation, source: Size, prices: Prices, slack: Int) -> Change {
-  narrower = narrower_than(best, source, prices, slack)
+  narrower = prices.competitors(best, source, slack)
+    .filter_map(other => if other.is_narrower { other.source } else { none })
   best.acquit(source)
   var change = Change { acquitted: [source] }
   change.add(fill(edit best, narrower))
   change
 }
 
-// Returns the affordable sources that expose some of this one's own contaminated batches, but not
-// all.
-fn narrower_than(best: Explanation, source: Size, prices: Prices, slack: Int) -> List<Size> {
-  budget = burden(best, source) + slack
-  contaminated = best.own_batches(source).filter(batch => best.points[batch] > 0)
-  var shared = Map<Size, Int>()
-  for batch in contaminated {
-    for other in best.reach.sources_of[batch] {
-      if prices.of_blame[other] <= budget { shared.increment(other) }
-    }
-  }
-
-  shared.filter_map((other, count) => if count < contaminated.size { other } else { none })
-}
-
 // Blames a source in place of all its rivals, and finds others for the batches that this leaves
-// unexplained, as with two cultures in place of the runs that they shared. It does nothing if the
-// source's price alone would lower the total by more than `slack`.
+// unexplained, as with two cultures in place of the runs that they shared. It does nothing unless
+// the source is affordable if the total may fall by `slack`.
 pub fn regroup(edit best: Explanation, source: Size, prices: Prices, slack: Int) -> Change {
   require not best.blamed.has(source)
 
   rivals = best.rivals_of(source)
   size = rivals.sum(rival => best.reach.batches_of[rival].size)
   if rivals.is_empty() or size > max_regrouped { return Change {} }
-  if prices.of_blame[source] > rivals.sum(rival => burden(best, rival)) + slack { return Change {} }
+  if not prices.is_affordable(source, budget_for(best, rivals, slack)) { return Change {} }
 
   for rival in rivals { best.acquit(rival) }
   var change = Change { acquitted: rivals }
@@ -134,7 +145,7 @@ fn partners(best: Explanation, source: Size, rivals: [Size]) -> List<Size> {
   for first in lasts.keys().sorted() {
     last = lasts[first]
     too_wide =
-      best.reach.batches_of[first..=last].partition_point(batches => batches.size > max_regrouped)
+      best.reach.batches_of[first..=last].partition_point(batches => batches.size > max_partner)
     if first + too_wide > last { continue }
     chain = Chain { first: first + too_wide, last }
     for at, taken in best.own_points_in(source, chain) {
@@ -144,27 +155,6 @@ fn partners(best: Explanation, source: Size, rivals: [Size]) -> List<Size> {
   }
 
   found
-}
-
-// Brings in each source from the pool that's better than those that it makes needless.
-fn merge(edit best: Explanation, pool: [Size]) -> Change {
-  var change = Change {}
-  for chain in best.reach.chains(pool) {
-    var prospects = best.prospects(chain)
-    for source in chain.first..=chain.last {
-      if prospects[source - chain.first] <= best.cost or best.blamed.has(source) { continue }
-      before = best.total
-      trial = best.bring_in(source)
-      if best.total > before {
-        change.add(trial)
-        prospects = best.prospects(chain)
-      } else {
-        best.undo(trial)
-      }
-    }
-  }
-
-  change
 }
 
 // Sources to blame in place of others, all at once.
@@ -210,16 +200,6 @@ pub fn improve_from(edit best: Explanation, side: [Size]) {
     change = exchange(edit best, plan)
     if best.total <= before { best.undo(change) }
   }
-}
-
-// Returns the affordable sources that expose a contaminated batch that only this one explains.
-pub fn competitors(best: Explanation, source: Size, prices: Prices, slack: Int) -> List<Size> {
-  budget = burden(best, source) + slack
-  best.own_batches(source)
-    .filter(batch => best.points[batch] > 0)
-    .flat_map(
-      batch => best.reach.sources_of[batch].filter(other => prices.of_blame[other] <= budget)
-    )
 }
 
 // For when no source is worth its cost. Blames the one with the most points, and then any that

@@ -4,7 +4,8 @@
 import ./diagnosis
 import ./explanation { Explanation }
 import ./farm { Source }
-import ./search { Exchange, Prices }
+import ./prices { Prices }
+import ./search { Exchange }
 import ./stand_in { StandIn }
 
 // `moves` has each move that leads to the swap.
@@ -70,7 +71,7 @@ fn candidates_for(
   prices: Prices,
   slack: Int,
 ) -> List<Cause> {
-  others = blamed.flat_map(cause => search.competitors(best, cause, prices, slack))
+  others = blamed.flat_map(cause => prices.competitors(best, cause, slack)).map(one => one.source)
   pool = Set.of(blamed + others.filter(other => not suspects.has(other)))
   stand_ins = stand_in.for_blamed(edit best, pool.keys())
   blamed.map(cause => Cause { blamed: cause, candidates: stand_in.within(stand_ins[cause], slack) })
