@@ -5,6 +5,7 @@ import unicode/wrapping
 import ./bags { Tally }
 import ./exposure { cells, counts, indented_table }
 import ./farm { Farm, Kind, Source }
+import ./pulling
 import ./ranking { Alternative, Outbreak, Ranked }
 
 const line_width = 100.0
@@ -29,21 +30,21 @@ pub fn trace(records: Farm, since: time.Date? = none) -> Text {
 
 fn sections(records: Farm, outbreaks: [Outbreak], since: time.Date?) -> List<Text> {
   claim every outbreak in outbreaks {
-    if not is_old(records, outbreak, since) {
+    if not pulling.is_old(records, outbreak, since) {
       tells_of(result, records, outbreak, surely_exposed(records, outbreaks))
     }
   }
 
   claim every outbreak in outbreaks {
-    if is_old(records, outbreak, since) { result.has(old_paragraph(records, outbreak)) }
+    if pulling.is_old(records, outbreak, since) { result.has(old_paragraph(records, outbreak)) }
   }
 
   // Whatever the date, the report begins and ends the same way.
   claim result.first() == summary(records, outbreaks)
   claim result.ends_with(closing_paragraphs(records, outbreaks))
 
-  claim if not at_risk(records, outbreaks, since).is_empty() {
-    result.has(at_risk_list(records, at_risk(records, outbreaks, since)))
+  claim if not pulling.to_pull(records, outbreaks, since).is_empty() {
+    result.has(to_pull_section(records, pulling.to_pull(records, outbreaks, since)))
   }
 
   likely_to_spoil = surely_exposed(records, outbreaks)
@@ -51,49 +52,30 @@ fn sections(records: Farm, outbreaks: [Outbreak], since: time.Date?) -> List<Tex
   var old_paragraphs = List<Text>()
   for at, outbreak in outbreaks {
     invariant every done in outbreaks[..at] {
-      if not is_old(records, done, since) { tells_of(all, records, done, likely_to_spoil) }
+      if not pulling.is_old(records, done, since) { tells_of(all, records, done, likely_to_spoil) }
     }
 
     invariant every done in outbreaks[..at] {
-      if is_old(records, done, since) { old_paragraphs.has(old_paragraph(records, done)) }
+      if pulling.is_old(records, done, since) { old_paragraphs.has(old_paragraph(records, done)) }
     }
 
     invariant all.first() == summary(records, outbreaks)
 
-    if is_old(records, outbreak, since) {
+    if pulling.is_old(records, outbreak, since) {
       old_paragraphs.push(old_paragraph(records, outbreak))
     } else {
       all += outbreak_sections(records, outbreak, at + 1 - old_paragraphs.size, likely_to_spoil)
     }
   }
 
-  to_pull = at_risk(records, outbreaks, since)
-  if not to_pull.is_empty() { all.push(at_risk_list(records, to_pull)) }
+  to_pull = pulling.to_pull(records, outbreaks, since)
+  if not to_pull.is_empty() { all.push(to_pull_section(records, to_pull)) }
   all + old_paragraphs + closing_paragraphs(records, outbreaks)
-}
-
-// Whether every transfer into every batch that the outbreak or lead would put on the list to pull
-// was before `since`.
-fn is_old(records: Farm, outbreak: Outbreak, since: time.Date?) -> Bool {
-  claim result == is_all_dealt_with(records, outbreak, since)
-
-  date = since else return false
-  exposed_in(records, outbreak).all(at => records.batches[at].last_date < date)
-}
-
-spec fn is_all_dealt_with(records: Farm, outbreak: Outbreak, since: time.Date?) -> Bool {
-  since is not none and every at: Size {
-    if puts_at_risk(records, outbreak, at) { is_dealt_with(records, at, since) }
-  }
-}
-
-spec fn is_dealt_with(records: Farm, at: Size, since: time.Date?) -> Bool {
-  since is some(date) and at < records.batches.size and records.batches[at].last_date < date
 }
 
 // Accounts for the spoiled bags that no heading counts. Old outbreaks explain bags like any other.
 fn closing_paragraphs(records: Farm, outbreaks: [Outbreak]) -> List<Text> {
-  exposed = at_risk(records, outbreaks, since: none)
+  exposed = pulling.all_exposed(records, outbreaks)
   left_over = in_no_heading(records, outbreaks, exposed)
   var all = List<Text>()
   if not left_over.is_empty() { all.push(other_spoiled(records, left_over)) }
@@ -133,80 +115,6 @@ spec fn tells_of(
     and every alternative in outbreak.alternatives {
       all.has(separate_causes(records, alternative))
     }
-}
-
-// Returns the batches to pull or check.
-fn at_risk(records: Farm, outbreaks: [Outbreak], since: time.Date?) -> Set<Size> {
-  // It has all that any suspect or partial suspect exposed, unless its outbreak is old, and nothing
-  // else.
-  claim every at: Size { result.has(at) == is_to_pull(records, outbreaks, since, at) }
-
-  // No date takes off a batch that was made or seeded on or after it, and with no date none is
-  // taken off.
-  claim every outbreak in outbreaks {
-    every at: Size {
-      if puts_at_risk(records, outbreak, at) and not is_dealt_with(records, at, since) {
-        result.has(at)
-      }
-    }
-  }
-
-  var batches = Set<Size>()
-  for outbreak in outbreaks {
-    if not is_old(records, outbreak, since) { batches.add_all(exposed_in(records, outbreak)) }
-  }
-
-  batches
-}
-
-spec fn is_to_pull(records: Farm, outbreaks: [Outbreak], since: time.Date?, at: Size) -> Bool {
-  any outbreak in outbreaks {
-    not is_all_dealt_with(records, outbreak, since) and puts_at_risk(records, outbreak, at)
-  }
-}
-
-// Whatever the date, the runs that stand out take no batch off the list to pull.
-pub proof fn standouts_take_nothing_off(
-  records: Farm,
-  before: [Outbreak],
-  after: [Outbreak],
-  since: time.Date?,
-) {
-  require before.size == after.size
-  require every at, outbreak in before { outbreak == Outbreak { ..after[at], standouts: [] } }
-  claim every at: Size {
-    if is_to_pull(records, before, since, at) { is_to_pull(records, after, since, at) }
-  }
-
-  // More suspects expose more, which can't make an outbreak old.
-  prove every i, outbreak in before {
-    every at: Size {
-      if puts_at_risk(records, outbreak, at) { puts_at_risk(records, after[i], at) }
-    }
-  }
-}
-
-fn exposed_in(records: Farm, outbreak: Outbreak) -> Set<Size> {
-  claim every at: Size { result.has(at) == puts_at_risk(records, outbreak, at) }
-
-  var batches = Set<Size>()
-  suspected = outbreak.suspected().keys()
-  for next, source in suspected {
-    invariant every done in suspected[..next] { records.has(done) }
-    invariant every at: Size {
-      batches.has(at) == any done in suspected[..next] { records.exposed_by(done).has(at) }
-    }
-
-    batches.extend(records.exposed_by(source))
-  }
-
-  batches
-}
-
-spec fn puts_at_risk(records: Farm, outbreak: Outbreak, at: Size) -> Bool {
-  any source: Source {
-    outbreak.has_suspect(source) and records.has(source) and records.exposed_by(source).has(at)
-  }
 }
 
 fn summary(records: Farm, outbreaks: [Outbreak]) -> Text {
@@ -400,7 +308,7 @@ fn separate_causes_notice(records: Farm, alternative: Alternative) -> Text {
   "The records can't tell {replaced} from these {alternative.causes.size} separate causes, which together fit nearly as well:"
 }
 
-fn at_risk_list(records: Farm, to_pull: Set<Size>) -> Text {
+fn to_pull_section(records: Farm, to_pull: Set<Size>) -> Text {
   var text = "TO PULL OR CHECK: all that any suspect exposed\n"
   for (kind, batches) in by_kind(records, to_pull) {
     text += paragraph("{kind.name}: {names(records, batches)}", "  ")
