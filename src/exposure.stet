@@ -1,7 +1,6 @@
 // Lists the batches that a source would have exposed, and how it would have reached each.
-import unicode
-import ./bags { Tally }
 import ./farm { Farm, Source }
+import ./wording { cells, counts, indented_table }
 
 pub fn describe(records: Farm, source: Source) -> Text {
   exposed = records.exposed_by(source).sorted()
@@ -69,16 +68,4 @@ fn routes_to(records: Farm, source: Source, exposed: [Size]) -> Map<Size, List<T
   }
 
   routes
-}
-
-pub fn cells(tally: Tally) -> List<Text> {
-  ["{tally.spoiled}", "{tally.healthy}", "{tally.unknown}"]
-}
-
-pub fn counts(tally: Tally) -> Text {
-  "{tally.spoiled.with_commas()} spoiled, {tally.healthy.with_commas()} healthy, {tally.unknown.with_commas()} unknown"
-}
-
-pub fn indented_table(rows: [List<Text>], alignments: [unicode.Align]) -> Text {
-  unicode.format_table(rows, alignments).lines().map(line => "  {line}\n").join("")
 }

@@ -1,14 +1,12 @@
 // Writes the report of the trace command.
 import time
-import unicode
-import unicode/wrapping
-import ./bags { Tally }
-import ./exposure { cells, counts, indented_table }
+import ./exposure
 import ./farm { Farm, Kind, Source }
 import ./pulling
 import ./ranking { Alternative, Outbreak, Ranked }
-
-const line_width = 100.0
+import ./wording {
+  any_of, cells, counts, indented_table, inspected_counts, labels, listed, names, paragraph,
+}
 
 // Every suspect and partial suspect is shown, and this many of the others, with any that tie with
 // the last.
@@ -388,37 +386,4 @@ fn worst_of(records: Farm, spoiled: [Size]) -> Text {
   }
 
   listed(items)
-}
-
-fn inspected_counts(tally: Tally) -> Text {
-  if tally.healthy == 0 { return "{tally.spoiled} spoiled" }
-  if tally.spoiled == 0 { return "{tally.healthy} healthy" }
-  "{tally.spoiled} spoiled, {tally.healthy} healthy"
-}
-
-fn names(records: Farm, batches: [Size]) -> Text {
-  listed(batches.map(at => records.batches[at].name))
-}
-
-fn labels(records: Farm, sources: [Source]) -> Text {
-  listed(sources.map(source => records.label(source)))
-}
-
-fn any_of(records: Farm, sources: [Source]) -> Text {
-  sources.map(source => records.label(source)).join(" or ")
-}
-
-// Joins items as in "a, b and c".
-fn listed(items: [Text]) -> Text {
-  if items.size < 2 { return items.join("") }
-  "{items[..items.size - 1].join(", ")} and {items[items.size - 1]}"
-}
-
-fn paragraph(text: Str, indent: Str = "") -> Text {
-  lines = wrapping.at_spaces(
-    text,
-    line_width - F64(indent.size),
-    word => F64(unicode.display_width(word)),
-  )
-  lines.map(line => "{indent}{line}\n").join("")
 }
