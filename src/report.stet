@@ -2,10 +2,11 @@
 import time
 import ./exposure
 import ./farm { Farm, Kind, Source }
+import ./notices
 import ./pulling
-import ./ranking { Alternative, Outbreak, Ranked }
+import ./ranking { Outbreak, Ranked }
 import ./wording {
-  any_of, cells, counts, indented_table, inspected_counts, labels, listed, names, paragraph,
+  any_of, cells, counts, indented_table, inspected_counts, listed, names, paragraph,
 }
 
 // Every suspect and partial suspect is shown, and this many of the others, with any that tie with
@@ -18,9 +19,6 @@ const strays_shown = 10
 // Unexplained losses of more than one bag in this many get a warning.
 const worrying_one_in = 10
 
-const standouts_notice =
-  "The records can't rule these out, since the outbreak's other bags mostly stayed healthy:"
-
 // The farmer has dealt with everything that was made and seeded before `since`.
 pub fn trace(records: Farm, since: time.Date? = none) -> Text {
   sections(records, ranking.outbreaks(records), since).join("\n")
@@ -29,7 +27,7 @@ pub fn trace(records: Farm, since: time.Date? = none) -> Text {
 fn sections(records: Farm, outbreaks: [Outbreak], since: time.Date?) -> List<Text> {
   claim every outbreak in outbreaks {
     if not pulling.is_old(records, outbreak, since) {
-      tells_of(result, records, outbreak, surely_exposed(records, outbreaks))
+      tells_of(result, records, outbreak, notices.surely_exposed(records, outbreaks))
     }
   }
 
@@ -45,7 +43,7 @@ fn sections(records: Farm, outbreaks: [Outbreak], since: time.Date?) -> List<Tex
     result.has(to_pull_section(records, pulling.to_pull(records, outbreaks, since)))
   }
 
-  likely_to_spoil = surely_exposed(records, outbreaks)
+  likely_to_spoil = notices.surely_exposed(records, outbreaks)
   var all: List<Text> = [summary(records, outbreaks)]
   var old_paragraphs = List<Text>()
   for at, outbreak in outbreaks {
@@ -90,14 +88,12 @@ fn outbreak_sections(
   claim tells_of(result, records, outbreak, likely_to_spoil)
 
   var all: List<Text> = [heading(records, outbreak, number), ranking_table(records, outbreak)]
-  if outbreak.suspects.size > 1 { all.push(tie(records, outbreak.suspects, likely_to_spoil)) }
-  all += outbreak.alternatives.map(alternative => separate_causes(records, alternative))
-  if not outbreak.standouts.is_empty() { all.push(not_ruled_out(records, outbreak)) }
+  all += notices.of(records, outbreak).map(notice => notice.in_full(records, likely_to_spoil))
   all + outbreak.suspected().keys().map(source => exposure.describe(records, source))
 }
 
-// Whether the sections have the outbreak's ranking, what each of its suspects exposed, and if there
-// are several, the notice that the records can't tell them apart.
+// Whether the sections have the outbreak's ranking, what each of its suspects exposed, and a notice
+// of any tie, runs that stand out or separate causes.
 spec fn tells_of(
   all: [Text],
   records: Farm,
@@ -108,10 +104,12 @@ spec fn tells_of(
     if outbreak.has_suspect(source) { all.has(exposure.describe(records, source)) }
   })
     and all.has(ranking_table(records, outbreak))
-    and (outbreak.suspects.size < 2 or all.has(tie(records, outbreak.suspects, likely_to_spoil)))
-    and (outbreak.standouts.size == 0 or all.has(not_ruled_out(records, outbreak)))
+    and (outbreak.suspects.size < 2
+      or all.has(notices.tie(records, outbreak.suspects, likely_to_spoil)))
+    and (outbreak.standouts.size == 0
+      or all.has(notices.not_ruled_out(outbreak).in_full(records, likely_to_spoil)))
     and every alternative in outbreak.alternatives {
-      all.has(separate_causes(records, alternative))
+      all.has(notices.separate_causes(records, alternative).in_full(records, likely_to_spoil))
     }
 }
 
@@ -153,15 +151,7 @@ fn old_paragraph(records: Farm, outbreak: Outbreak) -> Text {
   title = if outbreak.strength is :weak { "Old lead" } else { "Old outbreak" }
   suspects = any_of(records, outbreak.suspects.map(suspect => suspect.source))
   var text = "{title}: {spoiled_bags(records, outbreak)}, pointing to {suspects}."
-  if outbreak.suspects.size > 1 { text += " The records can't tell them apart." }
-  for alternative in outbreak.alternatives {
-    text += " {separate_causes_notice(records, alternative)} {in_one_line(records, alternative.causes)}."
-  }
-
-  if not outbreak.standouts.is_empty() {
-    text += " {standouts_notice} {in_one_line(records, outbreak.standouts)}."
-  }
-
+  for notice in notices.of(records, outbreak) { text += " {notice.in_brief(records)}" }
   paragraph(text)
 }
 
@@ -216,94 +206,6 @@ fn compare(records: Farm, exposed: Set<Size>, leader: Set<Size>) -> Text {
   if added.inspected() > 0 { parts.push("adds {inspected_counts(added)}") }
   if missed.inspected() > 0 { parts.push("misses {inspected_counts(missed)}") }
   if parts.is_empty() { "the same inspected bags" } else { parts.join("; ") }
-}
-
-// Returns the suspects that exposed each batch, for the batches that any did.
-fn exposers_among(records: Farm, suspects: [Ranked]) -> Map<Size, List<Source>> {
-  var exposers = Map<Size, List<Source>>()
-  for suspect in suspects {
-    for at in records.exposed_by(suspect.source) {
-      exposers.get_or_insert(at, []).push(suspect.source)
-    }
-  }
-
-  exposers
-}
-
-// Returns the batches that some outbreak exposed, whichever of its suspects is at fault. Leads
-// don't count, since they could be chance.
-fn surely_exposed(records: Farm, outbreaks: [Outbreak]) -> Set<Size> {
-  var batches = Set<Size>()
-  for Outbreak { strength, suspects, .. } in outbreaks {
-    if strength is :weak { continue }
-    for at, exposers in exposers_among(records, suspects) {
-      if exposers.size == suspects.size { batches.add(at) }
-    }
-  }
-
-  batches
-}
-
-// Says that the suspects can't be told apart, and which inspections would help. If only some of
-// them exposed a batch that's likely to spoil, that's another outbreak's doing, so it would tell
-// little.
-fn tie(records: Farm, suspects: [Ranked], likely_to_spoil: Set<Size>) -> Text {
-  exposers = exposers_among(records, suspects)
-  telling = exposers.keys().filter(at => exposers[at].size < suspects.size).sorted()
-  reason = if records.tally_of(telling).inspected() == 0 {
-    "they exposed exactly the same inspected bags"
-  } else {
-    "their scores are too close"
-  }
-
-  sources = labels(records, suspects.map(suspect => suspect.source))
-  verdict = "The records can't tell {sources} apart: {reason}."
-  uninspected = telling.filter(at => records.batches[at].tally.unknown > 0)
-  if uninspected.is_empty() {
-    return paragraph("{verdict} No uninspected bags would settle it.")
-  }
-
-  to_inspect = uninspected.filter(at => not likely_to_spoil.has(at))
-  if to_inspect.is_empty() {
-    return paragraph(
-      "{verdict} Other outbreaks exposed all the uninspected bags that could settle it."
-    )
-  }
-
-  rows: List<List<Text>> = to_inspect.map(at => [
-    records.batches[at].name,
-    records.batches[at].tally.unknown.with_noun("unknown bag", "unknown bags"),
-    "exposed only by {labels(records, exposers[at])}",
-  ])
-  paragraph("{verdict} Inspecting these would help:") + indented_table(rows, [])
-}
-
-fn separate_causes(records: Farm, alternative: Alternative) -> Text {
-  paragraph(separate_causes_notice(records, alternative))
-    + line_by_line(records, alternative.causes)
-}
-
-fn not_ruled_out(records: Farm, outbreak: Outbreak) -> Text {
-  paragraph(standouts_notice) + line_by_line(records, outbreak.standouts)
-}
-
-fn line_by_line(records: Farm, causes: [List<Source>]) -> Text {
-  rows: List<List<Text>> = causes.map(cause => [any_of(records, cause)])
-  indented_table(rows, [])
-}
-
-fn in_one_line(records: Farm, causes: [List<Source>]) -> Text {
-  causes.map(cause => any_of(records, cause)).join("; ")
-}
-
-fn separate_causes_notice(records: Farm, alternative: Alternative) -> Text {
-  replaced: Text = if alternative.replaced.size == 1 {
-    "one source"
-  } else {
-    labels(records, alternative.replaced)
-  }
-
-  "The records can't tell {replaced} from these {alternative.causes.size} separate causes, which together fit nearly as well:"
 }
 
 fn to_pull_section(records: Farm, to_pull: Set<Size>) -> Text {
