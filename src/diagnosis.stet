@@ -1,33 +1,34 @@
 // Finds a farm's best explanation, together with its ordinary loss rate. Each depends on the other.
 import ./explanation { Explanation, Reach }
-import ./farm { Farm, Source }
+import ./farm { Farm }
+import ./look_alikes { LookAlikes }
 import ./precedence
 import ./scoring { LossRate }
 import ./search
 
-// Sources that exposed the same inspected batches are look-alikes. The explanation takes each group
-// of them as one source, so nothing that it does can part them. It numbers them by their positions
-// in `look_alikes`, and its batches as the farm does.
-pub data Diagnosis { look_alikes: List<List<Source>>, best: Explanation }
+// The explanation takes each group of look-alikes as one source, so nothing that it does can part
+// them. It numbers them by their positions in `look_alikes`, which is in the search's order and not
+// the farm's. It numbers its batches as the farm does.
+pub data Diagnosis { look_alikes: List<LookAlikes>, best: Explanation }
 
 pub fn diagnose(records: Farm) -> Diagnosis {
-  claim every group in result.look_alikes { records.has_all_look_alikes(group) }
+  claim every group in result.look_alikes { records.has_all_look_alikes(group.sources) }
 
-  var look_alikes = List<List<Source>>(), batches_of = List<List<Size>>()
+  var look_alikes = List<LookAlikes>(), batches_of = List<List<Size>>()
   groups = records.sources().group_by(source => records.evidence_about(source))
   for evidence, group in take groups {
     // A group is kept or dropped as a whole.
-    invariant every done in look_alikes { records.has_all_look_alikes(done) }
+    invariant every done in look_alikes { records.has_all_look_alikes(done.sources) }
 
     if evidence.is_empty() { continue }
-    look_alikes.push(group)
+    look_alikes.push(LookAlikes(group))
     batches_of.push(evidence)
   }
 
-  order = precedence.order(records, look_alikes, Reach(batches_of, records.batches.size))
+  order = precedence.search_order(records, look_alikes, Reach(batches_of, records.batches.size))
   look_alikes = order.map(at => look_alikes[at])
   reach = Frozen.of(Reach(order.map(at => batches_of[at]), records.batches.size))
-  cost = scoring.cost_of_blame(look_alikes.sum(group => group.size))
+  cost = scoring.cost_of_blame(look_alikes.sum(group => group.sources.size))
 
   // From a low rate, heavy losses all over the farm get pinned on everyone's ancestor. From the
   // farm's overall rate, an outbreak that took in most of the farm looks ordinary. So try both.
@@ -39,7 +40,7 @@ pub fn diagnose(records: Farm) -> Diagnosis {
 }
 
 // The search can stall at a mix of runs and cultures, though one side alone would fit better.
-fn try_each_side(settled: Attempt, look_alikes: [List<Source>]) -> Attempt {
+fn try_each_side(settled: Attempt, look_alikes: [LookAlikes]) -> Attempt {
   var best = copy settled.best
   loop {
     start = best.total
@@ -54,10 +55,10 @@ fn try_each_side(settled: Attempt, look_alikes: [List<Source>]) -> Attempt {
 // Returns the kinds of source that could each explain the same bags: the runs, and the lineage. The
 // lineage is given again without the sources that add many clean batches, since with no run to
 // blame, one ancestor may hide the cultures below it.
-pub fn sides(best: Explanation, look_alikes: [List<Source>]) -> List<List<Size>> {
+pub fn sides(best: Explanation, look_alikes: [LookAlikes]) -> List<List<Size>> {
   sources = best.reach.sources()
-  runs = sources.filter(at => look_alikes[at].any(source => source is :run(_)))
-  lineage = sources.filter(at => look_alikes[at].any(source => source is not :run(_)))
+  runs = sources.filter(at => look_alikes[at].has_run())
+  lineage = sources.filter(at => look_alikes[at].has_lineage())
   [runs, lineage, lineage.filter(at => best.gain(at).against < best.cost)]
 }
 

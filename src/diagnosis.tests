@@ -6,7 +6,7 @@ fn blamed(shelves: [Shelf]) -> List<Text> {
   records = farm_of(shelves)
   found = diagnose(records)
   found.best.blamed.keys()
-    .flat_map(at => found.look_alikes[at])
+    .flat_map(at => found.look_alikes[at].sources)
     .map(source => records.name(source))
     .sorted()
 }

@@ -40,13 +40,37 @@ pub data Farm { batches: List<Batch>, runs: List<Run> }
 // dated source is a culture or grain that was sound until that day.
 pub type Source = batch(Size) | run(Size) | dated(Size, time.Date)
 
-// The key of the order that `Farm.sources` lists them in.
-pub fn Source.order(self) -> (Int, Size, Int) {
+// Both the farm's order and the search's take the kinds in this order.
+pub type SourceKind = run | batch | dated
+
+pub fn Source.kind(self) -> SourceKind {
   match self {
-    :run(at) => (0, at, 0)
-    :batch(at) => (1, at, 0)
-    :dated(at, from) => (2, at, from.day_number())
+    :run(_) => :run
+    :batch(_) => :batch
+    :dated(_, _) => :dated
   }
+}
+
+// Returns the position of the source's batch or run.
+pub fn Source.position(self) -> Size {
+  match self {
+    :run(at) | :batch(at) | :dated(at, _) => at
+  }
+}
+
+// A source's place in the farm's order: runs, then batches, and then dated sources. Runs and
+// batches each go by date and then by name, and dated sources by their batch and then their own
+// date.
+//
+// `Farm.sources` and all that's printed are in this order, wherever scores don't decide. Since it
+// depends on names, the search has an order of its own, which is in precedence.stet.
+pub type FarmOrder { kind: Int, position: Size, from_day: Int }
+
+FarmOrder is Ordered
+
+pub fn Source.farm_order(self) -> FarmOrder {
+  from_day = if self is :dated(_, from) { from.day_number() } else { 0 }
+  FarmOrder { kind: Int(@kind()), position: @position(), from_day }
 }
 
 // Whether a transfer out of a batch that the source exposed would have passed it on.

@@ -64,7 +64,7 @@ test "the sources are those that the rows give, with the dated ones last and in 
     sources = loaded.sources()
     expect sources.map(source => without_noun(loaded.label(source))).sorted()
       == tangle.sources().sorted()
-    expect sources.reversed().sorted_by(source => source.order()) == sources
+    expect sources.reversed().sorted_by(source => source.farm_order()) == sources
     dated += sources.count(source => source is :dated(_, _))
   }
 

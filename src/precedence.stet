@@ -1,43 +1,47 @@
-// Puts sources in an order that doesn't depend on their names, for the search to try them in.
+// The search's order, which is the order that it tries sources in. Nothing is printed in it.
 //
-// The search is greedy, so its order can decide what it finds. The farm's own order is by date and
-// then by name. In place of the name, this uses a fingerprint: a hash of a source's inspected bags,
-// of the other sources that exposed them, of those sources' bags, and so on.
+// The search is greedy, so its order can decide what it finds, and mustn't depend on names. The
+// farm's order is by kind, then by date and then by name. Ahead of the name, this puts a
+// fingerprint: a hash of a source's inspected bags, of the other sources that exposed them, of
+// those sources' bags, and so on.
 import ./explanation { Reach }
-import ./farm { Farm, Source }
+import ./farm { Farm, Source, SourceKind }
+import ./look_alikes { LookAlikes }
 
 // A fingerprint takes in the records up to this many sources away.
 const depth = 6
 
 // Returns the positions of the groups of look-alikes, in order. `reach` numbers them the same way.
-pub fn order(records: Farm, look_alikes: [List<Source>], reach: Reach) -> List<Size> {
+pub fn search_order(records: Farm, look_alikes: [LookAlikes], reach: Reach) -> List<Size> {
   // A batch's dates share one fingerprint, so that they stay together as a chain.
-  var shared = Map<(Int, Size), u64>()
+  var shared = Map<(SourceKind, Size), u64>()
   for group, print in fingerprints(records, look_alikes, reach) {
-    for source in look_alikes[group] {
-      (kind, at, _) = source.order()
-      edit sum = shared.get_or_insert((kind, at), 0)
+    for source in look_alikes[group].sources {
+      edit sum = shared.get_or_insert((source.kind(), source.position()), 0)
       sum = sum +% print
     }
   }
 
-  keys = look_alikes.map(
-    group => group
-        .map(source => {
-          (kind, at, from) = source.order()
-          (kind, day_of(records, source), shared[(kind, at)], at, from)
-        })
-        .min()
-      else panic("no group is empty")
-  )
+  keys = look_alikes.map(group => {
+    places = group.sources.map(source => {
+      print = shared[(source.kind(), source.position())]
+      (Int(source.kind()), day_of(records, source), print, source.farm_order())
+    })
+
+    places.min() else panic("no group is empty")
+  })
+
   reach.sources().sorted_by(group => keys[group])
 }
 
-fn fingerprints(records: Farm, look_alikes: [List<Source>], reach: Reach) -> List<u64> {
+fn fingerprints(records: Farm, look_alikes: [LookAlikes], reach: Reach) -> List<u64> {
   var of_batches =
     records.batches.map(batch => mix(u64(batch.tally.spoiled), u64(batch.tally.healthy)))
   var of_sources = look_alikes.map(group => {
-    combined(group, source => mix(u64(source.order().0), u64.wrap(day_of(records, source))))
+    combined(
+      group.sources,
+      source => mix(u64(Int(source.kind())), u64.wrap(day_of(records, source))),
+    )
   })
 
   for _ in 0..depth {

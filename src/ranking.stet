@@ -6,6 +6,7 @@
 import ./diagnosis { Diagnosis }
 import ./explanation { Explanation }
 import ./farm { Farm, Source }
+import ./look_alikes { LookAlikes }
 import ./stand_in { StandIn }
 import ./standouts
 import ./swaps { Swap }
@@ -69,7 +70,7 @@ pub fn outbreaks(records: Farm) -> List<Outbreak> {
 }
 
 fn leads(records: Farm, found: Diagnosis) -> List<Outbreak> {
-  proved require every group in found.look_alikes { records.has_all_look_alikes(group) }
+  proved require every group in found.look_alikes { records.has_all_look_alikes(group.sources) }
   claim every lead in result { keeps_ties(records, lead) and is_cut_at_margin(lead) }
 
   best = found.leads(records, margin)
@@ -85,7 +86,7 @@ fn leads(records: Farm, found: Diagnosis) -> List<Outbreak> {
 
 // Returns an outbreak for each blamed source.
 fn blamed_outbreaks(records: Farm, take found: Diagnosis) -> List<Outbreak> {
-  proved require every group in found.look_alikes { records.has_all_look_alikes(group) }
+  proved require every group in found.look_alikes { records.has_all_look_alikes(group.sources) }
   claim every outbreak in result { keeps_ties(records, outbreak) and is_cut_at_margin(outbreak) }
 
   stand_ins = stand_in.for_blamed(edit found.best, found.best.reach.sources())
@@ -118,13 +119,13 @@ fn blamed_outbreaks(records: Farm, take found: Diagnosis) -> List<Outbreak> {
 // Ranks the candidates for the place of a source that `best` blames. It adds no partial suspects.
 fn rank(
   records: Farm,
-  look_alikes: [List<Source>],
+  look_alikes: [LookAlikes],
   best: Explanation,
   source: Size,
   candidates: [StandIn],
   strength: Strength,
 ) -> Outbreak {
-  proved require every group in look_alikes { records.has_all_look_alikes(group) }
+  proved require every group in look_alikes { records.has_all_look_alikes(group.sources) }
   claim keeps_ties(records, result) and is_cut_at_margin(result)
 
   ranked = score_each(look_alikes, candidates, best.worth(source))
@@ -138,7 +139,7 @@ fn rank(
 
 // Makes partial suspects of the runs that stand out.
 fn with_standouts(records: Farm, found: Diagnosis, take outbreak: Outbreak) -> Outbreak {
-  proved require every group in found.look_alikes { records.has_all_look_alikes(group) }
+  proved require every group in found.look_alikes { records.has_all_look_alikes(group.sources) }
 
   // No score, suspect or separate cause changes.
   claim identical(result, Outbreak { ..old outbreak, standouts: result.standouts })
@@ -147,8 +148,8 @@ fn with_standouts(records: Farm, found: Diagnosis, take outbreak: Outbreak) -> O
   suspected = outbreak.suspected()
   suspects = outbreak.suspects.map(suspect => suspect.source)
   added = standouts.find(records, found, outbreak.spoiled_batches, suspects)
-    .filter(run => not suspected.has(found.look_alikes[run][0]))
-  Outbreak { ..outbreak, standouts: added.map(run => found.look_alikes[run]) }
+    .filter(run => not suspected.has(found.look_alikes[run].first()))
+  Outbreak { ..outbreak, standouts: added.map(run => found.look_alikes[run].sources) }
 }
 
 // Whether each suspect's look-alikes are suspects with the same score, and each partial suspect's
@@ -181,57 +182,55 @@ spec fn has_all_ties(records: Farm, ranked: [Ranked]) -> Bool {
 }
 
 // Gives each candidate's score to all of its look-alikes.
-fn score_each(look_alikes: [List<Source>], candidates: [StandIn], worth: Int) -> List<Ranked> {
+fn score_each(look_alikes: [LookAlikes], candidates: [StandIn], worth: Int) -> List<Ranked> {
   claim are_scored_alike(look_alikes, result)
 
   var ranked = List<Ranked>()
   for candidate in candidates {
     score = worth + candidate.change
-    ranked += look_alikes[candidate.source].map(source => Ranked { source, score })
+    ranked += look_alikes[candidate.source].sources.map(source => Ranked { source, score })
   }
 
-  ranked.sorted_by(one => one.source.order())
+  ranked.sorted_by(one => one.source.farm_order())
 }
 
-spec fn are_scored_alike(look_alikes: [List<Source>], ranked: [Ranked]) -> Bool {
+spec fn are_scored_alike(look_alikes: [LookAlikes], ranked: [Ranked]) -> Bool {
   every one in ranked {
     any group in look_alikes {
-      group.has(one.source)
-        and every source in group { ranked.has(Ranked { source, score: one.score }) }
+      group.sources.has(one.source)
+        and every source in group.sources { ranked.has(Ranked { source, score: one.score }) }
     }
   }
 }
 
-fn alternative_of(look_alikes: [List<Source>], swap: Swap) -> Alternative {
+fn alternative_of(look_alikes: [LookAlikes], swap: Swap) -> Alternative {
   claim every cause in result.causes { are_whole_groups(look_alikes, cause) }
 
   Alternative {
-    replaced: swap.replaced.map(at => look_alikes[at][0]).sorted_by(source => source.order()),
+    replaced: swap.replaced
+      .map(at => look_alikes[at].first())
+      .sorted_by(source => source.farm_order()),
     causes: swap.causes.map(cause => members(look_alikes, cause.candidates)),
   }
 }
 
-fn members(look_alikes: [List<Source>], groups: [Size]) -> List<Source> {
+fn members(look_alikes: [LookAlikes], groups: [Size]) -> List<Source> {
   claim are_whole_groups(look_alikes, result)
 
-  groups.flat_map(at => look_alikes[at]).sorted_by(source => source.order())
+  groups.flat_map(at => look_alikes[at].sources).sorted_by(source => source.farm_order())
 }
 
-spec fn are_whole_groups(look_alikes: [List<Source>], sources: [Source]) -> Bool {
+spec fn are_whole_groups(look_alikes: [LookAlikes], sources: [Source]) -> Bool {
   every one in sources {
     any group in look_alikes {
-      group.has(one) and every other in group { sources.has(other) }
+      group.sources.has(one) and every other in group.sources { sources.has(other) }
     }
   }
 }
 
-proof fn whole_groups_have_all_look_alikes(
-  records: Farm,
-  groups: [List<Source>],
-  sources: [Source],
-) {
+proof fn whole_groups_have_all_look_alikes(records: Farm, groups: [LookAlikes], sources: [Source]) {
   require are_whole_groups(groups, sources),
-    every group in groups { records.has_all_look_alikes(group) }
+    every group in groups { records.has_all_look_alikes(group.sources) }
   claim records.has_all_look_alikes(sources)
 }
 

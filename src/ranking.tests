@@ -236,7 +236,7 @@ test "with one outbreak, a source's score is the points of the batches that it e
       List.filled_by(best.points.size, at => at),
       at => (records.batches[at].name, best.points[at]),
     )
-    leader = tangle.exposed(records.name(found.look_alikes[best.blamed.keys()[0]][0]))
+    leader = tangle.exposed(records.name(found.look_alikes[best.blamed.keys()[0]].first()))
     for name in tangle.sources() {
       exposed = tangle.exposed(name)
       shared = exposed.intersection(leader)
@@ -271,7 +271,7 @@ fn misses_a_tie(records: Farm) -> Bool {
   suspected = Set.of(outbreaks(records).flat_map(outbreak => outbreak.suspected().keys()))
   exhaustive.all_fits(found.best)
     .filter(fit => fit.total >= found.best.total - 100)
-    .flat_map(fit => fit.sources.flat_map(at => found.look_alikes[at]))
+    .flat_map(fit => fit.sources.flat_map(at => found.look_alikes[at].sources))
     .any(source => not suspected.has(source))
 }
 

@@ -25,7 +25,7 @@ pub fn find(
   exposed = Set.of(suspects.flat_map(suspect => records.exposed_by(suspect)))
   others = records.tally_of(exposed.difference(in_runs).keys())
   if others.inspected() < min_others or 4 * others.spoiled > others.inspected() { return [] }
-  runs.sorted_by(run => found.look_alikes[run][0].order())
+  runs.sorted_by(run => found.look_alikes[run].first().farm_order())
 }
 
 fn standing_out(
@@ -38,8 +38,7 @@ fn standing_out(
   var spoiled = Map<Size, Int>()
   for batch in spoiled_batches {
     for group in reach.sources_of[batch] {
-      // Runs come first among look-alikes.
-      if found.look_alikes[group][0] is :run(_) {
+      if found.look_alikes[group].has_run() {
         spoiled.get_or_insert(group, 0) += records.batches[batch].tally.spoiled
       }
     }
@@ -49,6 +48,6 @@ fn standing_out(
     bags = records.tally_of(reach.batches_of[run])
     spoiled[run] >= min_spoiled
       and bags.spoiled > bags.healthy
-      and not suspects.has(found.look_alikes[run][0])
+      and not suspects.has(found.look_alikes[run].first())
   })
 }

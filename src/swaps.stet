@@ -3,7 +3,8 @@
 // they shared.
 import ./diagnosis
 import ./explanation { Explanation }
-import ./farm { Source }
+import ./farm { FarmOrder }
+import ./look_alikes { LookAlikes }
 import ./prices { Prices }
 import ./search { Exchange }
 import ./stand_in { StandIn }
@@ -16,11 +17,11 @@ pub data Cause { blamed: Size, candidates: List<Size> }
 
 pub type Move = split(Size) | regroup(Size) | exchange(Exchange)
 
-// Returns the swaps that fit within the margin and cast suspicion on something new. It leaves the
-// explanation as it found it.
+// Returns the swaps that fit within the margin and cast suspicion on something new, in the search's
+// order. It leaves the explanation as it found it.
 pub fn find(
   edit best: Explanation,
-  look_alikes: [List<Source>],
+  look_alikes: [LookAlikes],
   stand_ins: Map<Size, List<StandIn>>,
   margin: Int,
 ) -> List<Swap> {
@@ -54,7 +55,7 @@ pub fn find(
 }
 
 // The simplest come first, since a plain split is the easiest to follow.
-fn moves(best: Explanation, look_alikes: [List<Source>]) -> List<Move> {
+fn moves(best: Explanation, look_alikes: [LookAlikes]) -> List<Move> {
   others = best.reach.sources().filter(source => not best.blamed.has(source))
   plans = diagnosis.sides(best, look_alikes).flat_map(side => search.exchanges(best, side))
   best.blamed.keys().sorted().map(source => Move.split(source))
@@ -78,22 +79,22 @@ fn candidates_for(
 }
 
 // Puts swaps, and each one's causes, in the order that the report gives them in.
-pub fn in_farm_order(take swaps: List<Swap>, look_alikes: [List<Source>]) -> List<Swap> {
+pub fn in_farm_order(take swaps: List<Swap>, look_alikes: [LookAlikes]) -> List<Swap> {
   for edit swap in swaps {
-    swap.causes.sort_by(cause => look_alikes[cause.blamed][0].order())
+    swap.causes.sort_by(cause => look_alikes[cause.blamed].first().farm_order())
   }
 
   swaps.sorted_by(swap => swap.place(look_alikes))
 }
 
 // Splits come first, then regroupings and then exchanges. Each kind goes by its source.
-data Place { kind_of_move: Int, source: (Int, Size, Int) }
+data Place { kind_of_move: Int, source: FarmOrder }
 
 Place is Ordered
 
 // A swap takes the first place of any move that leads to it. An exchange doesn't start from one
 // source, so it goes by the first of the causes, which have to be in order already.
-fn Swap.place(self, look_alikes: [List<Source>]) -> Place {
+fn Swap.place(self, look_alikes: [LookAlikes]) -> Place {
   places = @moves.map(move => {
     (kind_of_move, source) = match move {
       :split(blamed) => (0, blamed)
@@ -101,7 +102,7 @@ fn Swap.place(self, look_alikes: [List<Source>]) -> Place {
       :exchange(_) => (2, @causes[0].blamed)
     }
 
-    Place { kind_of_move, source: look_alikes[source][0].order() }
+    Place { kind_of_move, source: look_alikes[source].first().farm_order() }
   })
 
   places.min() else panic("some move led to the swap")
