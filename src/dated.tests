@@ -1,18 +1,10 @@
 // Runs the real main on farms where a culture or grain went bad partway through its life.
 import server/scenarios { CommandResult, run_command, write_file }
-import ./main
+import ./commands { check_trace, with_farm }
 
 // Oyster seeded G1, G2 and Oyster-2, and then G3, which Lion had already seeded. Oyster-2 seeded G2
 // again.
 const two_parents = embed "../test/dated/two_parents/"
-
-// Runs a test's commands on a machine that has these files in the folder "farm".
-pub fn with_farm(files: [(Str, [u8])], scene: fn()) {
-  scenarios.run(main.main, autostart: false, () => {
-    for (name, contents) in files { write_file("farm/{name}", contents) }
-    scene()
-  })
-}
 
 test "a dated list goes by each transfer's own date, and has what's reached another way"
     with scenarios {
@@ -98,14 +90,6 @@ test "an unknown name and broken records fail as they do without a date" with sc
     write_file("farm/runs.csv", "date,run,batch\n2026-01-11,R1,G33\n")
     broken = run_command("exposed farm Oyster --from 2026-01-15")
     expect broken.exit_code == 1 and broken == run_command("exposed farm Oyster")
-  })
-}
-
-// Each of these folders has a farm's records, and the report that they should give.
-pub fn check_trace(files: [(Str, [u8])]) {
-  report = files.first_where(file => file.0 == "trace.out") else panic("the folder has a report")
-  with_farm(files, () => {
-    expect run_command("trace farm") == CommandResult { stdout: report.1.utf8_lossy() }
   })
 }
 

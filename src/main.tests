@@ -1,28 +1,16 @@
 // These tests run the real main on a simulated machine.
 import server/scenarios { CommandResult, run_command, start_command, write_file }
+import ./commands { check_command, with_farm }
 import ./samples { texts }
 
+const example = embed "../example/"
 const transfers: [u8] = embed "../example/transfers.csv"
 const runs: [u8] = embed "../example/runs.csv"
 const inspections: [u8] = embed "../example/inspections.csv"
 const example_report: [u8] = embed "../test/example.out"
 
-// Runs a test's commands on a machine that has the example's records in the folder "farm".
-fn with_example(scene: fn()) {
-  scenarios.run(
-    main,
-    autostart: false,
-    files: [
-      ("farm/transfers.csv", transfers),
-      ("farm/runs.csv", runs),
-      ("farm/inspections.csv", inspections),
-    ],
-    scene,
-  )
-}
-
 test "the example's report" with scenarios {
-  with_example(() => {
+  with_farm(example, () => {
     expect run_command("trace farm") == CommandResult { stdout: example_report.utf8_lossy() }
   })
 }
@@ -37,13 +25,13 @@ test "a run exposes its grain, and the bags that were seeded from it" with scena
       B8     bags   2026-03-16        0        0       16  from G6
 
     """
-  with_example(() => {
+  with_farm(example, () => {
     expect run_command("exposed farm r3") == CommandResult { stdout }
   })
 }
 
 test "a parent that seeded a batch on two days is named once" with scenarios {
-  with_example(() => {
+  with_farm(example, () => {
     before = run_command("exposed farm Oyster")
     write_file("farm/transfers.csv", "{transfers.utf8_lossy()}2026-02-25,Oyster-3,G3,grain,\n")
     expect run_command("exposed farm Oyster") == before
@@ -51,7 +39,7 @@ test "a parent that seeded a batch on two days is named once" with scenarios {
 }
 
 test "a name that a run and a batch share lists both" with scenarios {
-  with_example(() => {
+  with_farm(example, () => {
     write_file("farm/runs.csv", "date,run,batch\n2026-02-22,B8,B1\n")
     headings = run_command("exposed farm B8").stdout
       .lines()
@@ -69,7 +57,7 @@ test "broken records are all listed, and nothing is traced" with scenarios {
     moldtrace: nothing was traced, because the records have 2 problems
 
     """
-  with_example(() => {
+  with_farm(example, () => {
     write_file("farm/runs.csv", "date,run,batch\n2026-02-15,R2,G33\n")
     write_file("farm/inspections.csv", "date,batch,healthy,spoiled\n2026-03-09,B1,30,1\n")
     expect run_command("exposed farm R2") == CommandResult { exit_code: 1, stderr }
@@ -78,22 +66,12 @@ test "broken records are all listed, and nothing is traced" with scenarios {
 }
 
 test "a doubtful record gets a warning, and is still used" with scenarios {
-  with_example(() => {
+  with_farm(example, () => {
     write_file("farm/inspections.csv", "{inspections.utf8_lossy()}2025-03-09,B1,30,0\n")
     expect run_command("trace farm") == CommandResult {
       stdout: example_report.utf8_lossy(),
       stderr: "warning: inspections.csv:9: B1 was inspected before it was made on 2026-02-23\n",
     }
-  })
-}
-
-// Runs a command on these records in place of the example's.
-fn check(command: Str, files: Texts, expected: CommandResult) {
-  with_example(() => {
-    write_file("farm/transfers.csv", files.transfers)
-    write_file("farm/runs.csv", files.runs)
-    write_file("farm/inspections.csv", files.inspections)
-    expect run_command(command) == expected
   })
 }
 
@@ -117,7 +95,7 @@ test "a name can be a number, even one that a run and a batch share" with scenar
       B1     bags   2026-02-01        2       18        0  from 7
 
     """
-  check("exposed farm 7", files, CommandResult { stdout })
+  check_command("exposed farm 7", files, CommandResult { stdout })
 }
 
 test "a farm with no inspections gets a summary, and its warnings" with scenarios {
@@ -126,7 +104,7 @@ test "a farm with no inspections gets a summary, and its warnings" with scenario
     ["2026-02-01,R1,B1"],
     [],
   )
-  check("trace farm", files, CommandResult {
+  check_command("trace farm", files, CommandResult {
     stdout: "25 bags: 0 spoiled, 0 healthy, 25 unknown. No bags have been inspected, so there's nothing to trace.\n",
     stderr: "warning: no sterilizer run is recorded for B2\n",
   })
@@ -147,11 +125,11 @@ test "a lineage that loops stops the trace" with scenarios {
     moldtrace: nothing was traced, because the records have 2 problems
 
     """
-  check("trace farm", files, CommandResult { exit_code: 1, stderr })
+  check_command("trace farm", files, CommandResult { exit_code: 1, stderr })
 }
 
 test "a wrong name or folder exits with 2" with scenarios {
-  with_example(() => {
+  with_farm(example, () => {
     expect run_command("exposed farm R9")
       == CommandResult { exit_code: 2, stderr: "moldtrace: no batch or run is named R9\n" }
     expect run_command("exposed barn R2") == CommandResult {
@@ -162,7 +140,7 @@ test "a wrong name or folder exits with 2" with scenarios {
 }
 
 test "a reader that goes away ends the tool with 141" with scenarios {
-  with_example(() => {
+  with_farm(example, () => {
     process = start_command("exposed farm R2")
     process.close_output()
     expect process.wait_for_exit(1m) == 141

@@ -1,5 +1,5 @@
 import server/scenarios
-import ./dated { check_trace }
+import ./commands { check_trace }
 import ./samples { Shelf, farm_of, shelf }
 
 const clean_shelves: List<Shelf> = [shelf("Clean", "R8", 0, 20), shelf("Clean", "R9", 0, 20)]

@@ -1,54 +1,45 @@
 // Runs the real main with --since, on farms whose outbreaks the farmer has dealt with.
 import server/scenarios { CommandResult, run_command }
-import ./dated { with_farm }
-
-// Each of these folders has a farm's records, and the report that they should give since a date.
-pub fn check_since(files: [(Str, [u8])], date: Str) {
-  report = files.first_where(file => file.0 == "{date}.out") else panic("the folder has a report")
-  with_farm(files, () => {
-    expect run_command("trace farm --since {date}")
-      == CommandResult { stdout: report.1.utf8_lossy() }
-  })
-}
+import ./commands { check_trace_since, with_farm }
 
 // In both farms, R1 spoiled bags that were made on 2026-02-02, and R3 some from 2026-04-27.
 const one_old = embed "../test/since/one_old/"
 const two_runs = embed "../test/since/two_runs/"
 
 test "an old outbreak follows the list to pull, and the other is numbered 1" with scenarios {
-  check_since(one_old, "2026-04-01")
+  check_trace_since(one_old, "2026-04-01")
 }
 
 test "a batch that was made on the day itself isn't old" with scenarios {
-  check_since(two_runs, "2026-02-02")
+  check_trace_since(two_runs, "2026-02-02")
 }
 
 test "if every outbreak is old, there's no list to pull" with scenarios {
-  check_since(two_runs, "2026-04-28")
+  check_trace_since(two_runs, "2026-04-28")
 }
 
 const newer_grain = embed "../test/since/newer_grain/"
 
 test "one newer lot of grain keeps an outbreak in full, with all its batches" with scenarios {
-  check_since(newer_grain, "2026-04-01")
+  check_trace_since(newer_grain, "2026-04-01")
 }
 
 // G9 and B4 were entered unseeded in March, and seeded in April. B6 was seeded on March 31.
 const seeded_later = embed "../test/since/seeded_later/"
 
 test "a batch that was seeded on or after the day keeps its outbreak in full" with scenarios {
-  check_since(seeded_later, "2026-04-01")
+  check_trace_since(seeded_later, "2026-04-01")
 }
 
 const dated_source = embed "../test/since/dated_source/"
 
 test "an old outbreak can have a dated source, and its paragraph is wrapped" with scenarios {
-  check_since(dated_source, "2026-03-03")
+  check_trace_since(dated_source, "2026-03-03")
 }
 
 const lead = embed "../test/since/lead/"
 
-test "an old lead isn't called an outbreak" with scenarios { check_since(lead, "2026-04-01") }
+test "an old lead isn't called an outbreak" with scenarios { check_trace_since(lead, "2026-04-01") }
 
 test "any real date is allowed, however far off" with scenarios {
   (date, like) = each(("0001-01-01", ""), ("2024-02-29", ""), ("9999-12-31", " --since 2026-04-28"))

@@ -1,7 +1,6 @@
 // Runs the real main on farms where everyone's ancestor outscores the runs that failed.
 import server/scenarios
-import ./dated { check_trace }
-import ./since { check_since }
+import ./commands { check_trace, check_trace_since }
 
 const four_runs = embed "../test/standouts/four_runs/"
 
@@ -11,7 +10,7 @@ test "runs that lost every bag are partial suspects, and all that they held is t
 }
 
 test "an old outbreak names the runs that stand out" with scenarios {
-  check_since(four_runs, "2026-04-01")
+  check_trace_since(four_runs, "2026-04-01")
 }
 
 const uneven_losses = embed "../test/standouts/uneven_losses/"
@@ -35,5 +34,5 @@ const beside_causes = embed "../test/standouts/beside_causes/"
 test "a run that stands out comes after the separate causes, even in an old outbreak"
     with scenarios {
   check_trace(beside_causes)
-  check_since(beside_causes, "2026-02-02")
+  check_trace_since(beside_causes, "2026-02-02")
 }

@@ -2,7 +2,7 @@
 import random
 import server/scenarios
 import ./bags { Tally }
-import ./dated { check_trace }
+import ./commands { check_trace }
 import ./ranking
 import ./report
 import ./samples { farm_of, shelf }

@@ -1,7 +1,7 @@
 // Runs the real main on a farm with two outbreaks. R3 spoiled B1 and B2, and either R2 or Oyster
 // spoiled B5 and B6.
-import server/scenarios { CommandResult, run_command }
-import ./main
+import server/scenarios { CommandResult }
+import ./commands { check_command }
 import ./rows { Texts }
 
 const transfers: Str = embed "../test/two_outbreaks/transfers.csv"
@@ -13,19 +13,6 @@ const one_left_out_report: Str = embed "../test/two_outbreaks/one_left_out.out"
 const all_left_out_report: Str = embed "../test/two_outbreaks/all_left_out.out"
 const two_ties_report: Str = embed "../test/two_outbreaks/two_ties.out"
 const one_old_report: Str = embed "../test/two_outbreaks/one_old.out"
-
-fn check(command: Str, files: Texts, expected: CommandResult) {
-  scenarios.run(
-    main.main,
-    autostart: false,
-    files: [
-      ("farm/transfers.csv", files.transfers.bytes),
-      ("farm/runs.csv", files.runs.bytes),
-      ("farm/inspections.csv", files.inspections.bytes),
-    ],
-    () => { expect run_command(command) == expected },
-  )
-}
 
 fn line_break_at(place: Str) -> CommandResult {
   stderr = """
@@ -44,7 +31,7 @@ test "quotes in two notes can't hide a row of spoiled bags" with scenarios {
 
     """
   files = Texts { transfers, runs, inspections: joined }
-  check(each("trace farm", "exposed farm R2"), files, line_break_at("inspections.csv:2"))
+  check_command(each("trace farm", "exposed farm R2"), files, line_break_at("inspections.csv:2"))
 }
 
 test "a note of two lines is refused" with scenarios {
@@ -53,7 +40,7 @@ test "a note of two lines is refused" with scenarios {
     .replace("Lion,culture,", "Lion,culture,,\"bought in\nslow to start\"")
     .replace("\n", "\r\n")
   files = Texts { transfers: noted, runs, inspections }
-  check(each("trace farm", "exposed farm R2"), files, line_break_at("transfers.csv:3"))
+  check_command(each("trace farm", "exposed farm R2"), files, line_break_at("transfers.csv:3"))
 }
 
 test "a quoted note on one line can have commas, a date and a quote" with scenarios {
@@ -61,7 +48,7 @@ test "a quoted note on one line can have commas, a date and a quote" with scenar
     .replace("spoiled\n", "spoiled,notes\n")
     .replace("B1,4,16", `B1,4,16,"green,wet,2026-03-20, patch of 2"""`)
   files = Texts { transfers, runs, inspections: noted }
-  check("trace farm", files, CommandResult { stdout: plain_report })
+  check_command("trace farm", files, CommandResult { stdout: plain_report })
 }
 
 test "the spoiled bags of a batch that both outbreaks exposed are counted" with scenarios {
@@ -71,7 +58,7 @@ test "the spoiled bags of a batch that both outbreaks exposed are counted" with 
     inspections: inspections + "2026-03-23,B9,1,19\n",
   }
 
-  check("trace farm", files, CommandResult { stdout: shared_batch_report })
+  check_command("trace farm", files, CommandResult { stdout: shared_batch_report })
 }
 
 // Nobody inspected B7. R2 exposed it and Oyster didn't, but it also went through R3.
@@ -87,17 +74,17 @@ test "a tie doesn't list bags that the other outbreak's source exposed" with sce
   var files = farm_with_b7()
   files.transfers += "2026-03-02,G6,B8,bags,20\n"
   files.runs += "2026-03-01,R4,B8\n"
-  check("trace farm", files, CommandResult { stdout: one_left_out_report })
+  check_command("trace farm", files, CommandResult { stdout: one_left_out_report })
 }
 
 test "a tie says so if the other outbreak exposed all that could settle it" with scenarios {
-  check("trace farm", farm_with_b7(), CommandResult { stdout: all_left_out_report })
+  check_command("trace farm", farm_with_b7(), CommandResult { stdout: all_left_out_report })
 }
 
 test "a tie lists bags that only some of the other outbreak's suspects exposed" with scenarios {
   var files = farm_with_b7()
   files.runs += "2026-03-01,R5,B1\n2026-03-01,R5,B2\n"
-  check("trace farm", files, CommandResult { stdout: two_ties_report })
+  check_command("trace farm", files, CommandResult { stdout: two_ties_report })
 }
 
 // B8 is newer than the rest, and Oyster exposed it. B9 was exposed by both outbreaks.
@@ -107,5 +94,5 @@ test "an old outbreak still keeps bags off a tie's list, and those that it share
   files.transfers += "2026-03-09,G6,B8,bags,20\n2026-03-02,G3,B9,bags,20\n"
   files.runs += "2026-03-01,R4,B8\n2026-03-01,R3,B9\n"
   files.inspections += "2026-03-23,B9,1,19\n"
-  check("trace farm --since 2026-03-09", files, CommandResult { stdout: one_old_report })
+  check_command("trace farm --since 2026-03-09", files, CommandResult { stdout: one_old_report })
 }
