@@ -1,5 +1,5 @@
 import ./exhaustive
-import ./samples { Shelf, farm_of, shelf }
+import ./samples { Shelf, farm_of, nested_cause, shelf }
 import ./tangled { Tangle }
 
 fn blamed(shelves: [Shelf]) -> List<Text> {
@@ -41,18 +41,7 @@ test "two failed runs aren't pinned on everyone's ancestor" {
 
 // C0 looks purest at first, but R1 then takes in its only batch.
 test "a needless third cause doesn't leave two failed runs pinned on everyone's ancestor" {
-  expect blamed([
-    shelf("C2", "R0", 0, 5),
-    shelf("C2", "R1", 0, 7),
-    shelf("C0", "R1", 12, 7),
-    shelf("C3", "R3", 0, 5),
-    shelf("C2", "R4", 20, 20),
-    shelf("C1", "R0", 0, 20),
-    shelf("C1", "R1", 5, 20),
-    shelf("C2", "R2", 0, 12),
-    shelf("C2", "R1", 2, 4),
-    shelf("C3", "R2", 2, 7),
-  ]) == ["B4", "R1", "R4"]
+  expect blamed(nested_cause) == ["B4", "R1", "R4"]
 }
 
 test "two bad cultures aren't pinned on the four runs that they shared" {

@@ -1,5 +1,5 @@
 // Makes up whole farms, plants contamination in them, and checks what the program makes of their
-// files. What's exposed is worked out here from the rows, with none of the program's code.
+// files. What's exposed is worked out by a Tangle, with none of the program's code.
 import random
 import time
 import ./farm { Farm }
@@ -8,43 +8,31 @@ import ./records
 import ./report
 import ./rows { Texts }
 import ./samples { texts }
-
-data Made { name: Text, kind: Text, parents: List<Text>, run: Text? = none }
+import ./tangled { Made, Tangle }
 
 // Twelve cultures descend from one, and seed 20 lots of grain, which seed 50 batches of bags.
-fn make_batches(edit rng: random.Rng) -> List<Made> {
-  var made: List<Made> = [Made { name: "C0", kind: "culture", parents: [] }]
+fn make_lineage(edit rng: random.Rng) -> Tangle {
+  var made: List<Made> = [Made { name: "C0", kind: "culture" }]
   for n in 1..12 {
     made.push(Made { name: "C{n}", kind: "culture", parents: ["C{rng.below(n)}"] })
   }
 
   for n in 0..20 {
     parent = if n > 0 and rng.chance(0.2) { "G{rng.below(n)}" } else { "C{rng.below(12)}" }
-    made.push(Made { name: "G{n}", kind: "grain", parents: [parent], run: "R{n / 4}" })
+    made.push(Made { name: "G{n}", kind: "grain", parents: [parent], runs: ["R{n / 4}"] })
   }
 
   for n in 0..50 {
     parents = List.filled_by(if rng.chance(0.1) { 2 } else { 1 }, _ => "G{rng.below(20)}")
-    made.push(Made { name: "B{n}", kind: "bags", parents, run: "R{4 + n / 4}" })
+    made.push(Made { name: "B{n}", kind: "bags", parents, runs: ["R{4 + n / 4}"] })
   }
 
-  made
+  Tangle { made }
 }
 
-// One pass is enough, since parents come before their children.
-fn exposed_names(made: [Made], source: Str) -> Set<Text> {
-  var exposed = Set<Text>()
-  for batch in made {
-    if batch.name == source or batch.run == source or batch.parents.any(name => exposed.has(name)) {
-      exposed.add(batch.name)
-    }
-  }
-
-  exposed
-}
-
+// The lineage has no counts of bags, which are only in the rows.
 data World {
-  made: List<Made>,
+  lineage: Tangle,
   culprits: List<Text>,
   transfers: List<Text> = [],
   runs: List<Text> = [],
@@ -55,24 +43,24 @@ data World {
 // contaminated. A fifth of the batches are never inspected.
 fn make_world(seed: Int, culprit_count: Size) -> World {
   var rng = random.new(seed)
-  made = make_batches(edit rng)
+  lineage = make_lineage(edit rng)
   inspected =
-    made.filter(batch => batch.kind == "bags" and rng.chance(0.8)).map(batch => batch.name)
+    lineage.made.filter(batch => batch.kind == "bags" and rng.chance(0.8)).map(batch => batch.name)
   var culprits = List<Text>(), contaminated = Set<Text>()
   while culprits.size < culprit_count {
     culprit = "{["C", "G", "R"][rng.below(3)]}{rng.below(17)}"
-    exposed = exposed_names(made, culprit)
+    exposed = lineage.exposed(culprit)
     is_seen = inspected.any(name => exposed.has(name))
     if not is_seen or culprits.has(culprit) { continue }
     culprits.push(culprit)
     contaminated.add_all(exposed)
   }
 
-  var world = World { made, culprits }
-  for Made { name, kind, parents, run } in made {
+  var world = World { lineage, culprits }
+  for Made { name, kind, parents, runs, .. } in lineage.made {
     if parents.is_empty() { world.transfers.push("2026-03-01,,{name},{kind},") }
     for parent in parents { world.transfers.push("2026-03-01,{parent},{name},{kind},20") }
-    if run is some(id) { world.runs.push("2026-03-01,{id},{name}") }
+    for run in runs { world.runs.push("2026-03-01,{run},{name}") }
     if not inspected.has(name) { continue }
     chance = if contaminated.has(name) { 0.3 + 0.6 * rng.float() } else { 0.03 }
     spoiled = List.filled_by(20, _ => rng.chance(chance)).count(is_spoiled => is_spoiled)
@@ -94,7 +82,7 @@ test "every source's exposure list matches the rows" {
     loaded = world.load()
     for source in loaded.sources() {
       listed = loaded.exposed_by(source).map(at => loaded.batches[at].name)
-      expect listed.sorted() == exposed_names(world.made, loaded.name(source)).keys().sorted()
+      expect listed.sorted() == world.lineage.exposed(loaded.name(source)).keys().sorted()
     }
   }
 }
@@ -121,12 +109,12 @@ fn outcome_of_200_farms(culprit_count: Size) -> Outcome {
       }
 
       for source in outbreak.suspected() {
-        to_pull.add_all(exposed_names(world.made, loaded.name(source)))
+        to_pull.add_all(world.lineage.exposed(loaded.name(source)))
       }
     }
 
     outcome.ranked_first += world.culprits.count(culprit => leaders.has(culprit))
-    if not world.culprits.all(culprit => to_pull.has_all(exposed_names(world.made, culprit))) {
+    if not world.culprits.all(culprit => to_pull.has_all(world.lineage.exposed(culprit))) {
       outcome.incomplete += 1
     }
 
@@ -191,7 +179,7 @@ fn week(n: Int) -> time.Date {
 // goes bad in `bad_week`. The last two weeks' bags are too new to inspect, and a fifth of the
 // others are never inspected.
 fn make_weekly_world(seed: Int, bad_week: Int) -> World {
-  var rng = random.new(seed), world = World { made: [], culprits: ["C0"] }
+  var rng = random.new(seed), world = World { lineage: Tangle { made: [] }, culprits: ["C0"] }
   for dish in 0..3 {
     world.transfers.push("{week(0)},,C{dish},culture,")
     for n in 0..12 {

@@ -1,6 +1,6 @@
 import ./bags { Tally }
 import ./exhaustive
-import ./samples { Shelf, farm_of, shelf }
+import ./samples { Shelf, farm_of, nested_cause, shelf }
 import ./scoring
 import ./tangled { Made, Tangle }
 
@@ -78,18 +78,7 @@ test "moderate losses with few other bags to compare still give leads" {
 
 // R1 takes in all of C0's bags, so C0 and its look-alike B2 aren't a cause of their own.
 test "a source that lies wholly within a cause isn't listed as a separate one" {
-  records = farm_of([
-    shelf("C2", "R0", 0, 5),
-    shelf("C2", "R1", 0, 7),
-    shelf("C0", "R1", 12, 7),
-    shelf("C3", "R3", 0, 5),
-    shelf("C2", "R4", 20, 20),
-    shelf("C1", "R0", 0, 20),
-    shelf("C1", "R1", 5, 20),
-    shelf("C2", "R2", 0, 12),
-    shelf("C2", "R1", 2, 4),
-    shelf("C3", "R2", 2, 7),
-  ])
+  records = farm_of(nested_cause)
   expect outbreaks(records)
       .map(outbreak => outbreak.suspected().keys().map(source => records.name(source)).join(" "))
     == ["R4 B4", "R1"]

@@ -20,6 +20,20 @@ pub fn shelf(culture: Str, run: Str, spoiled: Int, healthy: Int) -> Shelf {
   Shelf { culture, run, spoiled, healthy }
 }
 
+// R1 and R4 failed. C0's only batch is spoiled too, but it went through R1.
+pub const nested_cause: List<Shelf> = [
+  shelf("C2", "R0", 0, 5),
+  shelf("C2", "R1", 0, 7),
+  shelf("C0", "R1", 12, 7),
+  shelf("C3", "R3", 0, 5),
+  shelf("C2", "R4", 20, 20),
+  shelf("C1", "R0", 0, 20),
+  shelf("C1", "R1", 5, 20),
+  shelf("C2", "R2", 0, 12),
+  shelf("C2", "R1", 2, 4),
+  shelf("C3", "R2", 2, 7),
+]
+
 // The shelves become batches B0, B1 and so on.
 pub fn farm_of(shelves: [Shelf]) -> Farm {
   var transfers: List<Text> = ["2026-01-01,,Master,culture,"]
