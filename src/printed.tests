@@ -96,14 +96,10 @@ fn names_to_pull(text: Str) -> List<Text> {
   words.filter(word => word != "and" and not word.ends_with(":"))
 }
 
-fn made_up(seed: Int, is_dated: Bool) -> Tangle {
-  if is_dated { Tangle.dated(seed) } else { Tangle(seed) }
-}
-
 test "each suspect's list has all that it exposed, and the list to pull has them all" {
   is_dated = each(false, true)
   for seed in 0..300 {
-    tangle = made_up(seed, is_dated)
+    tangle = tangled.patternless_or_dated(seed, is_dated)
     text = report.trace(tangle.load())
     var to_pull = Set<Text>()
     for outbreak in read_outbreaks(text) {
@@ -124,7 +120,7 @@ test "each suspect's list has all that it exposed, and the list to pull has them
 test "every spoiled bag is in the summary, and is either to be pulled or counted at the end" {
   is_dated = each(false, true)
   for seed in 0..300 {
-    tangle = made_up(seed, is_dated)
+    tangle = tangled.patternless_or_dated(seed, is_dated)
     text = report.trace(tangle.load())
     everything = Set.of(tangle.made.map(batch => batch.name))
     expect unwrapped(text).cut(':').1?.starts_with(" {in_words(tangle.bags_in(everything))}")
@@ -134,20 +130,6 @@ test "every spoiled bag is in the summary, and is either to be pulled or counted
       expect unwrapped(text).contains("Bags that no suspect exposed: {in_words(others)}")
     }
   }
-}
-
-fn any_shape(seed: Int, is_dated: Bool) -> Tangle {
-  if is_dated or seed % 2 == 0 { made_up(seed, is_dated) } else { Tangle.crossed(seed) }
-}
-
-// Half of these farms have so few spoiled bags that they often have only leads.
-fn varied_farm(seed: Int, is_dated: Bool) -> Tangle {
-  var tangle = any_shape(seed, is_dated)
-  if seed % 4 >= 2 {
-    for edit batch in tangle.made { batch.bags.spoiled = min(batch.bags.spoiled, 2) }
-  }
-
-  tangle
 }
 
 // Returns the words after a paragraph's first colon, without their punctuation.
@@ -163,7 +145,7 @@ fn spoiled_count(paragraph: Str) -> Int {
 test "each spoiled bag is counted exactly once below the summary" {
   is_dated = each(false, true)
   for seed in 0..1000 {
-    tangle = varied_farm(seed, is_dated)
+    tangle = tangled.often_lightly_spoiled(seed, is_dated)
     text = report.trace(tangle.load())
     spoiled = tangle.made.filter(batch => batch.bags.spoiled > 0).map(batch => batch.name)
     var counted = List<Text>()
@@ -210,7 +192,7 @@ test "a tie lists the uninspected bags that part its suspects, unless they'd spo
   var endings = Map<Text, Int>()
   is_dated = each(false, true)
   for seed in 0..1000 {
-    tangle = varied_farm(seed, is_dated)
+    tangle = tangled.often_lightly_spoiled(seed, is_dated)
     text = report.trace(tangle.load())
     all = read_outbreaks(text)
     for outbreak in all {
@@ -263,7 +245,7 @@ test "sources with the same inspected bags are suspected together, and the repor
   var partial_ties = 0
   is_dated = each(false, true)
   for seed in 0..300 {
-    tangle = made_up(seed, is_dated)
+    tangle = tangled.patternless_or_dated(seed, is_dated)
     for outbreak in read_outbreaks(report.trace(tangle.load())) {
       check_tie(tangle, outbreak)
       for one in outbreak.suspected() {
@@ -303,7 +285,7 @@ fn check_ranking(printed: Printed, scores: Map<Text, Int>) {
 test "a ranking has true ranks, and the five best other sources with all that tie with them" {
   is_dated = each(false, true)
   for seed in 0..300 {
-    records = any_shape(seed, is_dated).load()
+    records = tangled.patternless_crossed_or_dated(seed, is_dated).load()
     printed = read_outbreaks(report.trace(records))
     for at, outbreak in ranking.outbreaks(records) {
       ranked = outbreak.suspects + outbreak.less_likely
@@ -320,7 +302,7 @@ fn Row.is_dated(self) -> Bool { @name.contains(" from ") }
 test "no earlier date with a suspect's inspected bags has work that isn't to be pulled" {
   var verdicts = Map<Text, Int>()
   for seed in 0..1000 {
-    tangle = varied_farm(seed, true)
+    tangle = tangled.often_lightly_spoiled(seed, true)
     text = report.trace(tangle.load())
     to_pull = Set.of(names_to_pull(text))
     for row in read_outbreaks(text).flat_map(outbreak => outbreak.suspected()) {
@@ -340,24 +322,18 @@ test "no earlier date with a suspect's inspected bags has work that isn't to be 
   expect verdicts.size == 3 and verdicts.all((_, count) => count >= 20)
 }
 
-// Whether the dated sources come after all others, in their batches' order and then by date.
-fn has_dated_last(tangle: Tangle, sources: [Text]) -> Bool {
-  dated = tangle.in_order(tangle.made.map(batch => batch.name))
-    .flat_map(name => tangle.days_of(name).map(day => "{name} from {day}"))
-  sources.filter(source => not dated.has(source)) + dated.filter(source => sources.has(source))
-    == sources
-}
-
-test "dated sources come last among equal scores, and among the candidates for a cause" {
+test "runs come first and dated sources last, among equal scores and the candidates for a cause" {
   for seed in 0..1000 {
-    tangle = varied_farm(seed, true)
+    tangle = tangled.often_lightly_spoiled(seed, true)
     for outbreak in read_outbreaks(report.trace(tangle.load())) {
       for _, tied in outbreak.ranking.group_by(row => row.score) {
-        expect has_dated_last(tangle, tied.map(row => row.name))
+        names = tied.map(row => row.name)
+        expect names == tangle.sources_in_order(names)
       }
 
       for cause in outbreak.lines_after(causes_ending) {
-        expect has_dated_last(tangle, cause.map(label => without_noun(label)))
+        names = cause.map(label => without_noun(label))
+        expect names == tangle.sources_in_order(names)
       }
     }
   }
@@ -476,7 +452,7 @@ fn check_since(tangle: Tangle, plain: Str, day: Int) -> Parts {
 test "a date cuts down exactly the old outbreaks and leads, and changes nothing else" {
   var reached = Map<Text, Int>()
   for seed in 0..300 {
-    tangle = varied_farm(seed, seed % 5 > 0)
+    tangle = tangled.often_lightly_spoiled(seed, seed % 5 > 0)
     plain = report.trace(tangle.load())
     for day in 1..=6 {
       Parts { in_full, old_paragraphs, .. } = check_since(tangle, plain, day)
@@ -493,7 +469,7 @@ test "a date cuts down exactly the old outbreaks and leads, and changes nothing 
 
 test "every row of a batch counts toward its age, with or without a parent" {
   for seed in 0..100 {
-    var tangle = varied_farm(seed, seed % 5 > 0), rng = random.new(seed)
+    var tangle = tangled.often_lightly_spoiled(seed, seed % 5 > 0), rng = random.new(seed)
     for edit batch in tangle.made {
       if rng.chance(0.2) { batch.entered.push(rng.between(1, 7)) }
     }
@@ -547,7 +523,7 @@ fn check_standouts(tangle: Tangle, outbreak: Printed) -> Text {
   groups = runs
     .filter(run => not causes.has("sterilizer run {run}"))
     .map(run => tangle.sources().filter(other => tangle.evidence(other) == tangle.evidence(run)))
-  expected = Set.of(groups.map(group => as_among_equal_scores(tangle, group))).keys()
+  expected = Set.of(groups.map(group => tangle.sources_in_order(group))).keys()
   expect lines.map(line => line.map(label => without_noun(label))) == expected
 
   added = lines.flat_map(line => line)
@@ -559,14 +535,6 @@ fn check_standouts(tangle: Tangle, outbreak: Printed) -> Text {
   if causes.is_empty() { "added" } else { "added to separate causes" }
 }
 
-// Puts runs first, then batches, and then dated sources.
-fn as_among_equal_scores(tangle: Tangle, sources: [Text]) -> List<Text> {
-  runs = Set.of(tangle.made.flat_map(batch => batch.runs)).keys().sorted()
-  batches = tangle.in_order(tangle.made.map(batch => batch.name))
-  dated = batches.flat_map(name => tangle.days_of(name).map(day => "{name} from {day}"))
-  (runs + batches + dated).filter(source => sources.has(source))
-}
-
 test "exactly the runs that stand out from mostly healthy bags are added, with their look-alikes" {
   set_time_limit(120s)
   var reached = Map<Text, Int>()
@@ -574,7 +542,7 @@ test "exactly the runs that stand out from mostly healthy bags are added, with t
     tangle = if seed % 25 == 0 {
       Tangle.broken_cooker(seed)
     } else {
-      any_shape(seed, seed % 3 == 0)
+      tangled.patternless_crossed_or_dated(seed, seed % 3 == 0)
     }
 
     for outbreak in read_outbreaks(report.trace(tangle.load())) {

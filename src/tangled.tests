@@ -1,5 +1,5 @@
-// Makes up small farms whose spoiled bags follow no pattern, and whose sources overlap in many
-// ways. It also works out what each source exposed, with none of the program's code.
+// Makes up small farms of several shapes, whose sources overlap in many ways. It also works out
+// what each source exposed, with none of the program's code.
 import random
 import ./bags { Tally }
 import ./farm { Farm }
@@ -24,6 +24,7 @@ pub data Tangle { made: List<Made> }
 
 const amounts: List<Size> = [0, 1, 2, 4, 5, 7, 12, 20]
 
+// The spoiled bags follow no pattern, and every transfer is on the same day.
 pub fn Tangle.new(seed: Int) -> Tangle {
   var rng = random.new(seed), made = List<Made>()
   cultures = rng.between(1, 6)
@@ -156,6 +157,30 @@ pub fn Tangle.broken_cooker(seed: Int) -> Tangle {
   Tangle { made }
 }
 
+pub fn patternless_or_dated(seed: Int, is_dated: Bool) -> Tangle {
+  if is_dated { Tangle.dated(seed) } else { Tangle(seed) }
+}
+
+// Half of the farms that aren't dated are crossed.
+pub fn patternless_crossed_or_dated(seed: Int, is_dated: Bool) -> Tangle {
+  if is_dated or seed % 2 == 0 {
+    patternless_or_dated(seed, is_dated)
+  } else {
+    Tangle.crossed(seed)
+  }
+}
+
+// These have the same three shapes, but half have so few spoiled bags that they often have only
+// leads.
+pub fn often_lightly_spoiled(seed: Int, is_dated: Bool) -> Tangle {
+  var tangle = patternless_crossed_or_dated(seed, is_dated)
+  if seed % 4 >= 2 {
+    for edit batch in tangle.made { batch.bags.spoiled = min(batch.bags.spoiled, 2) }
+  }
+
+  tangle
+}
+
 pub fn march(day: Int) -> Text { "2026-03-{day.zero_pad(2)}" }
 
 // Returns the parent and the date of each transfer into the batch.
@@ -222,6 +247,15 @@ pub fn Tangle.in_order(self, names: [Text]) -> List<Text> {
     .filter(batch => names.has(batch.name))
     .sorted_by(batch => (batch.days.min() else 1, batch.name[..]))
     .map(batch => batch.name)
+}
+
+// Puts sources in the report's order among equal scores: runs, then batches, and then dated
+// sources, in their batches' order and then by date.
+pub fn Tangle.sources_in_order(self, sources: [Text]) -> List<Text> {
+  runs = Set.of(@made.flat_map(batch => batch.runs)).keys().sorted()
+  batches = @in_order(@made.map(batch => batch.name))
+  dated = batches.flat_map(name => @days_of(name).map(day => "{name} from {day}"))
+  (runs + batches + dated).filter(source => sources.has(source))
 }
 
 pub fn Tangle.exposed(self, source: Str) -> Set<Text> {
