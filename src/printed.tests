@@ -2,30 +2,29 @@
 import random
 import time
 import ./bags { Tally }
-import ./ranking
 import ./report
 import ./tangled { Tangle, march, without_noun }
 
 // A row of a ranking. `label` is as in "sterilizer run R2", and `name` is that without its noun.
-data Row { rank: Text, label: Text, name: Text, verdict: Text, score: Text, counts: Text }
+pub data Row { rank: Text, label: Text, name: Text, verdict: Text, score: Text, counts: Text }
 
 // An outbreak's heading and ranking, and the sections between that and the next outbreak's.
-data Printed { heading: Text, ranking: List<Row>, sections: List<Text> = [] }
+pub data Printed { heading: Text, ranking: List<Row>, sections: List<Text> = [] }
 
-fn cells(line: Str) -> List<Text> {
+pub fn read_cells(line: Str) -> List<Text> {
   line.split_text("  ").list().map(cell => "{cell.trim()}").filter(cell => not cell.is_empty())
 }
 
-fn unwrapped(text: Str) -> Text { text.words().list().join(" ") }
+pub fn unwrapped(text: Str) -> Text { text.words().list().join(" ") }
 
 fn read_row(line: Str) -> Row {
   [rank, label, verdict, score, spoiled, healthy, unknown, ..] =
-    cells(line) else panic("a short row")
+    read_cells(line) else panic("a short row")
   name = without_noun(label)
   Row { rank, label, name, verdict, score, counts: "{spoiled} {healthy} {unknown}" }
 }
 
-fn read_outbreaks(text: Str) -> List<Printed> {
+pub fn read_outbreaks(text: Str) -> List<Printed> {
   var outbreaks = List<Printed>()
   sections = text.split_text("\n\n").list()
   for at, section in sections {
@@ -40,261 +39,48 @@ fn read_outbreaks(text: Str) -> List<Printed> {
   outbreaks
 }
 
-fn Printed.suspected(self) -> List<Row> { @ranking.filter(row => row.verdict != "less likely") }
+pub fn Printed.suspected(self) -> List<Row> { @ranking.filter(row => row.verdict != "less likely") }
 
-fn Printed.suspects(self) -> List<Row> { @ranking.filter(row => row.verdict == "suspect") }
+pub fn Printed.suspects(self) -> List<Row> { @ranking.filter(row => row.verdict == "suspect") }
 
-fn Printed.tie(self) -> Text? {
+pub fn Printed.tie(self) -> Text? {
   @sections.first_where(section => unwrapped(section).contains(" apart: "))
 }
 
-fn Printed.section(self, opening: Str) -> Text? {
+pub fn Printed.section(self, opening: Str) -> Text? {
   @sections.first_where(section => unwrapped(section).starts_with(opening))
 }
 
-fn counts(bags: Tally) -> Text { "{bags.spoiled} {bags.healthy} {bags.unknown}" }
+// These two are how a report gives bags in a table, and in a sentence.
+pub fn in_figures(bags: Tally) -> Text { "{bags.spoiled} {bags.healthy} {bags.unknown}" }
 
-fn in_words(bags: Tally) -> Text {
+pub fn in_words(bags: Tally) -> Text {
   "{bags.spoiled} spoiled, {bags.healthy} healthy, {bags.unknown} unknown."
 }
 
-// Returns the line that should follow a source's exposure table, if any.
-fn left_off(tangle: Tangle, source: Str) -> List<Text> {
-  batches = tangle.exposed(source.cut(' ').0).difference(tangle.exposed(source))
-  if batches.is_empty() { return [] }
-  noun = if batches.size == 1 { "batch" } else { "batches" }
-  ["Left off as earlier work: {batches.size} {noun}, with {in_words(tangle.bags_in(batches))}"]
-}
-
-fn check_exposure_list(tangle: Tangle, outbreak: Printed, suspect: Row) {
-  exposed = tangle.exposed(suspect.name)
-  list = outbreak.section("Exposed by {suspect.label}:") else panic("a suspect has no list")
-  table = list.lines()[2..2 + exposed.size].map(line => cells(line))
-  expect list.lines()[2 + exposed.size..].map(line => "{line}") == left_off(tangle, suspect.name)
-  expect table.map(row => row[0]).sorted() == exposed.keys().sorted()
-  for row in table.filter(row => row[1] == "bags") {
-    expect row[3..6].join(" ") == counts(tangle.bags_in(Set.of([row[0]])))
-  }
-
-  for row in table {
-    batch = tangle.made.first_where(made => made.name == row[0]) else panic("a row has no batch")
-    parents = row[row.size - 1].split_text(", ")
-      .filter_map(route => route.strip_prefix("from "))
-      .map(name => "{name}")
-    expect parents == tangle.in_order(batch.carriers(suspect.name, exposed))
-  }
-
-  bags = tangle.bags_in(exposed)
-  expect list.contains(": {exposed.size} batch")
-  expect list.contains(", with {bags.spoiled + bags.healthy + bags.unknown} bag")
-}
-
-fn names_to_pull(text: Str) -> List<Text> {
+pub fn names_to_pull(text: Str) -> List<Text> {
   list = text.split_text("\n\n").list().first_where(section => section.starts_with("TO PULL"))
     else return []
   words = list.lines()[1..].join(" ").replace(",", "").words().list().map(word => "{word}")
   words.filter(word => word != "and" and not word.ends_with(":"))
 }
 
-test "each suspect's list has all that it exposed, and the list to pull has them all" {
-  is_dated = each(false, true)
-  for seed in 0..300 {
-    tangle = tangled.patternless_or_dated(seed, is_dated)
-    text = report.trace(tangle.load())
-    var to_pull = Set<Text>()
-    for outbreak in read_outbreaks(text) {
-      for row in outbreak.ranking {
-        expect row.counts == counts(tangle.bags_in(tangle.exposed(row.name)))
-      }
-
-      for suspect in outbreak.suspected() {
-        check_exposure_list(tangle, outbreak, suspect)
-        to_pull.add_all(tangle.exposed(suspect.name))
-      }
-    }
-
-    expect names_to_pull(text).sorted() == to_pull.keys().sorted()
-  }
-}
-
-test "every spoiled bag is in the summary, and is either to be pulled or counted at the end" {
-  is_dated = each(false, true)
-  for seed in 0..300 {
-    tangle = tangled.patternless_or_dated(seed, is_dated)
-    text = report.trace(tangle.load())
-    everything = Set.of(tangle.made.map(batch => batch.name))
-    expect unwrapped(text).cut(':').1?.starts_with(" {in_words(tangle.bags_in(everything))}")
-      == true
-    others = tangle.bags_in(everything.difference(Set.of(names_to_pull(text))))
-    if others.spoiled > 0 {
-      expect unwrapped(text).contains("Bags that no suspect exposed: {in_words(others)}")
-    }
-  }
-}
-
 // Returns the words after a paragraph's first colon, without their punctuation.
-fn words_after_colon(paragraph: Str) -> List<Text> {
+pub fn words_after_colon(paragraph: Str) -> List<Text> {
   rest = paragraph.cut(':').1 else panic("the paragraph has no colon")
   rest.replace(",", "").replace(".", "").words().map(word => "{word}")
 }
 
-fn spoiled_count(paragraph: Str) -> Int {
-  words_after_colon(paragraph)[0].to_int() else panic("the paragraph has no count")
-}
-
-test "each spoiled bag is counted exactly once below the summary" {
-  is_dated = each(false, true)
-  for seed in 0..1000 {
-    tangle = tangled.often_lightly_spoiled(seed, is_dated)
-    text = report.trace(tangle.load())
-    spoiled = tangle.made.filter(batch => batch.bags.spoiled > 0).map(batch => batch.name)
-    var counted = List<Text>()
-    for section in text.split_text("\n\n") {
-      batches = if ["OUTBREAK", "LEAD", "Other spoiled"].any(start => section.starts_with(start)) {
-        words_after_colon(section).filter(word => tangle.made.any(batch => batch.name == word))
-      } else if section.starts_with("Bags that no suspect exposed") {
-        spoiled.filter(name => not names_to_pull(text).has(name))
-      } else {
-        continue
-      }
-
-      expect spoiled_count(section) == tangle.bags_in(Set.of(batches)).spoiled
-      counted += batches
-    }
-
-    expect counted.sorted() == spoiled.sorted()
-  }
-}
-
-fn check_tie(tangle: Tangle, outbreak: Printed) {
-  suspects = outbreak.suspects()
-  notice = outbreak.tie()
-  expect (notice is not none) == (suspects.size > 1)
-  if notice is none { return }
-  labels = suspects.map(row => row.label)
-  are_alike = suspects.all(row => tangle.evidence(row.name) == tangle.evidence(suspects[0].name))
-  reason = if are_alike {
-    "they exposed exactly the same inspected bags"
-  } else {
-    "their scores are too close"
-  }
-
-  expect unwrapped(notice else "").starts_with(
-    "The records can't tell {labels[..labels.size - 1].join(", ")} and {labels[labels.size - 1]} apart: {reason}."
-  )
-}
-
-fn exposers(tangle: Tangle, outbreak: Printed, batch: Str) -> List<Row> {
-  outbreak.suspects().filter(suspect => tangle.exposed(suspect.name).has(batch))
-}
-
-test "a tie lists the uninspected bags that part its suspects, unless they'd spoil either way" {
-  var endings = Map<Text, Int>()
-  is_dated = each(false, true)
-  for seed in 0..1000 {
-    tangle = tangled.often_lightly_spoiled(seed, is_dated)
-    text = report.trace(tangle.load())
-    all = read_outbreaks(text)
-    for outbreak in all {
-      notice = outbreak.tie() else continue
-      others = all.filter(other => other != outbreak and not text.contains("LEAD"))
-      telling = tangle.made
-        .filter(batch => batch.bags.unknown > 0)
-        .map(batch => batch.name)
-        .filter(name => 0 < exposers(tangle, outbreak, name).size < outbreak.suspects().size)
-      helpful = telling.filter(name => {
-        not others.any(other => exposers(tangle, other, name) == other.suspects())
-      })
-
-      listed = notice.lines().filter(line => line.starts_with("  ")).map(line => cells(line)[0])
-      expect listed == tangle.in_order(helpful)
-      ending = if telling.is_empty() {
-        "No uninspected bags would settle it."
-      } else if helpful.is_empty() {
-        "Other outbreaks exposed all the uninspected bags that could settle it."
-      } else {
-        "Inspecting these would help:"
-      }
-
-      expect unwrapped(notice.cut_text("\n  ").0).ends_with(ending)
-      endings.increment(ending)
-
-      // Whatever was left out here is still to be pulled.
-      expect telling.all(name => names_to_pull(text).has(name))
-      for suspect in outbreak.suspects() { check_exposure_list(tangle, outbreak, suspect) }
-    }
-  }
-
-  // These farms have to go on reaching every ending.
-  expect endings.size == 3 and endings.all((_, count) => count >= 5)
-}
-
-const causes_ending = " separate causes, which together fit nearly as well:"
-const standouts_ending = " since the outbreak's other bags mostly stayed healthy:"
+pub const causes_ending = " separate causes, which together fit nearly as well:"
+pub const standouts_ending = " since the outbreak's other bags mostly stayed healthy:"
 
 // Returns the labels on each line of the notices that end in these words.
-fn Printed.lines_after(self, ending: Str) -> List<List<Text>> {
+pub fn Printed.lines_after(self, ending: Str) -> List<List<Text>> {
   @sections
     .filter(section => unwrapped(section).contains(ending))
     .flat_map(notice => notice.lines().map(line => "{line}"))
     .filter(line => line.starts_with("  "))
     .map(line => line.trim().split_text(" or ").list().map(label => "{label}"))
-}
-
-test "sources with the same inspected bags are suspected together, and the report says so" {
-  var partial_ties = 0
-  is_dated = each(false, true)
-  for seed in 0..300 {
-    tangle = tangled.patternless_or_dated(seed, is_dated)
-    for outbreak in read_outbreaks(report.trace(tangle.load())) {
-      check_tie(tangle, outbreak)
-      for one in outbreak.suspected() {
-        for name in tangle.sources() {
-          if name == one.name or tangle.evidence(name) != tangle.evidence(one.name) { continue }
-          other =
-            outbreak.ranking.first_where(row => row.name == name) else panic("{name} is left out")
-          expect (other.verdict, other.score) == (one.verdict, one.score)
-          if one.verdict == "suspect" { continue }
-          lines = outbreak.lines_after(causes_ending) + outbreak.lines_after(standouts_ending)
-          expect lines.any(line => line.has(one.label) and line.has(other.label))
-          partial_ties += 1
-        }
-      }
-    }
-  }
-
-  // These farms have to go on reaching the rarer case.
-  expect partial_ties > 50
-}
-
-fn check_ranking(printed: Printed, scores: Map<Text, Int>) {
-  shown = printed.ranking.map(row => row.name)
-  for row in printed.ranking {
-    expect row.rank == "{1 + scores.count((_, score) => score > scores[row.name])}"
-  }
-
-  // A partial suspect is shown wherever it ranks. The rest are shown from the top.
-  less_likely = printed.ranking.filter(row => row.verdict == "less likely")
-  for name, score in scores {
-    if shown.has(name) { continue }
-    expect less_likely.size >= 5
-    expect less_likely.all(row => scores[row.name] > score)
-  }
-}
-
-test "a ranking has true ranks, and the five best other sources with all that tie with them" {
-  is_dated = each(false, true)
-  for seed in 0..300 {
-    records = tangled.patternless_crossed_or_dated(seed, is_dated).load()
-    printed = read_outbreaks(report.trace(records))
-    for at, outbreak in ranking.outbreaks(records) {
-      ranked = outbreak.suspects + outbreak.less_likely
-      check_ranking(
-        printed[at],
-        Map.of(ranked, one => (without_noun(records.label(one.source)), one.score)),
-      )
-    }
-  }
 }
 
 fn Row.is_dated(self) -> Bool { @name.contains(" from ") }

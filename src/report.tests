@@ -1,6 +1,8 @@
 import server/scenarios
 import ./commands { check_trace }
+import ./printed { Printed, read_outbreaks }
 import ./samples { Shelf, farm_of, shelf }
+import ./tangled { without_noun }
 
 const clean_shelves: List<Shelf> = [shelf("Clean", "R8", 0, 20), shelf("Clean", "R9", 0, 20)]
 
@@ -236,4 +238,34 @@ const heavy_losses = embed "../test/report/heavy_losses/"
 
 test "a report can end with a warning of heavy losses that no suspect exposed" with scenarios {
   check_trace(heavy_losses)
+}
+
+fn check_ranking(outbreak: Printed, scores: Map<Text, Int>) {
+  shown = outbreak.ranking.map(row => row.name)
+  for row in outbreak.ranking {
+    expect row.rank == "{1 + scores.count((_, score) => score > scores[row.name])}"
+  }
+
+  // A partial suspect is shown wherever it ranks. The rest are shown from the top.
+  less_likely = outbreak.ranking.filter(row => row.verdict == "less likely")
+  for name, score in scores {
+    if shown.has(name) { continue }
+    expect less_likely.size >= 5
+    expect less_likely.all(row => scores[row.name] > score)
+  }
+}
+
+test "a ranking has true ranks, and the five best other sources with all that tie with them" {
+  is_dated = each(false, true)
+  for seed in 0..300 {
+    records = tangled.patternless_crossed_or_dated(seed, is_dated).load()
+    read_back = read_outbreaks(trace(records))
+    for at, outbreak in ranking.outbreaks(records) {
+      ranked = outbreak.suspects + outbreak.less_likely
+      check_ranking(
+        read_back[at],
+        Map.of(ranked, one => (without_noun(records.label(one.source)), one.score)),
+      )
+    }
+  }
 }
