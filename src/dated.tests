@@ -1,6 +1,10 @@
-// Runs the real main on farms where a culture or grain went bad partway through its life.
+// Tests farms where a culture or grain went bad partway through its life. The real main runs on a
+// few, and the reports of many made-up ones are read back.
 import server/scenarios { CommandResult, run_command, write_file }
 import ./commands { check_trace, with_farm }
+import ./printed { causes_ending, names_to_pull, read_outbreaks }
+import ./report
+import ./tangled { without_noun }
 
 // Oyster seeded G1, G2 and Oyster-2, and then G3, which Lion had already seeded. Oyster-2 seeded G2
 // again.
@@ -123,4 +127,44 @@ const late_grain = embed "../test/dated/late_grain/"
 
 test "grain that went bad late is an outbreak of its own beside a failed run" with scenarios {
   check_trace(late_grain)
+}
+
+test "no earlier date with a suspect's inspected bags has work that isn't to be pulled" {
+  var verdicts = Map<Text, Int>()
+  for seed in 0..1000 {
+    tangle = tangled.often_lightly_spoiled(seed, true)
+    text = report.trace(tangle.load())
+    to_pull = Set.of(names_to_pull(text))
+    for row in read_outbreaks(text).flat_map(outbreak => outbreak.suspected()) {
+      if not row.is_dated() { continue }
+      verdicts.increment(if text.contains("LEAD") { "lead" } else { row.verdict })
+      batch = row.name.cut(' ').0
+      for day in tangle.days_of(batch) {
+        other = "{batch} from {day}"
+        if tangle.evidence(other) == tangle.evidence(row.name) {
+          expect to_pull.has_all(tangle.exposed(other))
+        }
+      }
+    }
+  }
+
+  // These farms have to go on giving dated suspects, partial suspects and leads.
+  expect verdicts.size == 3 and verdicts.all((_, count) => count >= 20)
+}
+
+test "runs come first and dated sources last, among equal scores and the candidates for a cause" {
+  for seed in 0..1000 {
+    tangle = tangled.often_lightly_spoiled(seed, true)
+    for outbreak in read_outbreaks(report.trace(tangle.load())) {
+      for _, equals in outbreak.ranking.group_by(row => row.score) {
+        names = equals.map(row => row.name)
+        expect names == tangle.sources_in_order(names)
+      }
+
+      for cause in outbreak.lines_after(causes_ending) {
+        names = cause.map(label => without_noun(label))
+        expect names == tangle.sources_in_order(names)
+      }
+    }
+  }
 }
