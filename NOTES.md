@@ -27,7 +27,6 @@
     a batch off TO PULL OR CHECK.
 
 ## Other rules
-- A batch that was split over two runs counts as wholly exposed to both.
 - Contamination only travels downstream. A suspect run doesn't expose the culture that seeded its
   grain, and a suspect batch doesn't expose the others in its run.
 - Any kind of batch can seed any other, as when a culture is cloned from a bag.
@@ -37,9 +36,8 @@
   and inspections don't.
 - If one batch seeded another on several days, each is a day on which it seeded something. A dated
   source exposes the other if any of them is on or after its date, and "Reached" names it once.
-- The more of a farm's sources, dated or not, exposed any inspected batch, the more evidence it takes
-  to blame one.
-- Two inspections of one batch on one day have to agree, and its spoiled count can't go down.
+- The more sources a farm has, the more evidence it takes to blame one. That counts each source, dated
+  or not, that exposed an inspected batch.
 - All rows for one batch have to agree on its kind and count, and all rows for one run on its date.
 - A missing parent gets a warning for bags, and for grain that went through a run and then seeded
   something. Other grain and cultures are taken to be bought in, or not yet seeded.
